@@ -1,0 +1,15 @@
+# Notes
+
+## Open questions about the spec
+- **May a node be removed if a protected edge touches it?** The spec says that protected edges are
+  never cut, and removing a node takes its edges along. So both ends of a protected edge stay. The
+  node mode therefore has a second reason to refuse: a loop on which every node has to stay, though
+  not all of its own edges are protected.
+
+## Rules that must always hold
+1. Once I remove what the plan says, no loop is left.
+2. I never give up anything needlessly: putting back any one cut brings back the loop shown with it.
+3. Nothing that I protected is cut.
+4. I'm refused over a loop only if that loop is real and nothing on it may be removed.
+5. No way of breaking the loops costs less than the lower bound.
+6. The cost that I'm told is the weight of what is removed.
