@@ -12,3 +12,21 @@ pub data Item { weight: Weight, is_protected: Bool }
 
 // There's an item for each arc.
 pub data Puzzle { node_count: Size, arcs: List<Arc>, items: List<Item> }
+
+// What an item counts for when choices are weighed. A protected one isn't a choice.
+pub fn Item.stake(self) -> Weight {
+  if @is_protected { 0 } else { @weight }
+}
+
+// An item to remove.
+pub data Cut { index: Size }
+
+// What to remove, and what that leaves. Edges and cuts are given by their positions in the input.
+pub data Plan<N: Owned> {
+  // In the order of the input.
+  cuts: List<Cut>,
+  // The total weight of the cuts.
+  cost: Int,
+  // The nodes that remain, ordered so that every remaining edge points forward.
+  order: List<N>,
+}

@@ -1,0 +1,66 @@
+// Orders the nodes so that little weight points backward, and no protected edge does.
+import ./links { Links }
+import ./puzzle { Puzzle }
+
+// A node's edges to and from the other nodes that aren't placed yet. `balance` is the weight that
+// goes out less the weight that comes in.
+type Tally { ins: Int = 0, outs: Int = 0, protected_ins: Int = 0, balance: Int = 0 }
+
+type Candidate { is_free: Bool, balance: Int, node: Size }
+
+// The greedy rule of Eades, Lin and Smyth, with weights. A node that nothing leaves goes to the
+// back, and one that nothing enters goes to the front, both for free. Failing that, the node with
+// the best balance goes to the front. The protected edges must have no loop.
+pub fn greedy_order(puzzle: Puzzle, links: Links) -> List<Size> {
+  var tallies = List.filled(puzzle.node_count, Tally {})
+  for node in 0..puzzle.node_count {
+    for link in links.outgoing.of(node) { count_edge(edit tallies, puzzle, link.edge, 1) }
+  }
+
+  // A node is queued again whenever its tally changes, which makes its earlier entries stale.
+  var queue = Heap<Candidate>()
+  for node, tally in tallies { offer(edit queue, node, tally) }
+
+  var front = List<Size>(), back = List<Size>(), is_placed = List.filled(puzzle.node_count, false)
+  while queue.pop(is_better) is some(candidate) {
+    node = candidate.node
+    if is_placed[node] or tallies[node].candidate(node) != candidate { continue }
+
+    is_placed[node] = true
+    if tallies[node].outs == 0 { back.push(node) } else { front.push(node) }
+    for link in links.outgoing.of(node) + links.incoming.of(node) {
+      if is_placed[link.node] { continue }
+      count_edge(edit tallies, puzzle, link.edge, -1)
+      offer(edit queue, link.node, tallies[link.node])
+    }
+  }
+
+  front + back.reversed()
+}
+
+// Adds an edge to the tallies of both its ends, or takes it off them if `sign` is -1.
+fn count_edge(edit tallies: [Tally], puzzle: Puzzle, edge: Size, sign: Int) {
+  arc = puzzle.arcs[edge]
+  item = puzzle.items[edge]
+  if arc.from == arc.to { return }  // No order helps this edge.
+
+  tallies[arc.from].outs += sign
+  tallies[arc.from].balance += sign * item.stake()
+  tallies[arc.to].ins += sign
+  tallies[arc.to].balance -= sign * item.stake()
+  if item.is_protected { tallies[arc.to].protected_ins += sign }
+}
+
+// Returns none while the node has to wait for the source of a protected edge.
+fn Tally.candidate(self, node: Size) -> Candidate? {
+  is_free = @ins == 0 or @outs == 0
+  if is_free or @protected_ins == 0 { Candidate { is_free, balance: @balance, node } } else { none }
+}
+
+fn offer(edit queue: Heap<Candidate>, node: Size, tally: Tally) {
+  if tally.candidate(node) is some(candidate) { queue.push(candidate, is_better) }
+}
+
+fn is_better(a: Candidate, b: Candidate) -> Bool {
+  (a.is_free, a.balance, b.node) > (b.is_free, b.balance, a.node)
+}

@@ -1,0 +1,62 @@
+import cyclebreaker { Edge, Weight, cut_edges }
+import ./model { Sketch }
+
+fn edge(from: Str, to: Str, weight: Weight = 1) -> Edge<Text> { Edge { from, to, weight } }
+fn protected(from: Str, to: Str) -> Edge<Text> { Edge { from, to, is_protected: true } }
+fn cut_indexes(edges: [Edge<Text>]) -> List<Size> { cut_edges(edges).cuts.map(cut => cut.index) }
+
+expect cut_indexes([]) == []
+expect cut_indexes([edge("a", "a")]) == [0]
+expect cut_indexes([edge("a", "b", 5), edge("b", "a", 2)]) == [1]
+expect cut_indexes([edge("a", "b", 0), edge("b", "a", 1)]) == [0]
+expect cut_indexes([edge("a", "b", 5), protected("b", "a")]) == [0]
+
+test "a graph without loops is only sorted" {
+  plan = cut_edges([edge("b", "c"), edge("a", "b"), edge("a", "c")])
+  expect plan.cuts == [] and plan.cost == 0 and plan.order == ["a", "b", "c"]
+}
+
+test "parallel edges are weighed together" {
+  expect cut_indexes([edge("a", "b", 2), edge("a", "b", 2), edge("b", "a", 3)]) == [2]
+  expect cut_indexes([edge("a", "b", 2), edge("a", "b", 2), edge("b", "a", 5)]) == [0, 1]
+}
+
+test "a loop of protected edges is the reason for refusing" {
+  expect cut_edges([protected("a", "a")]) fails :protected_loop([0])
+  expect cut_edges([
+    edge("a", "b"),
+    protected("a", "b"),
+    protected("b", "a"),
+  ]) fails :protected_loop([1, 2])
+}
+
+test "weights may add up to the largest Int, not counting protected ones" {
+  most = Int.max_value()
+  expect cut_edges([edge("a", "a", most - 1), edge("b", "b", 1)]).cost == most
+  expect cut_edges([edge("a", "a", most), edge("b", "b", 1)]) fails :too_heavy
+  expect cut_edges([edge("a", "b", most), Edge { ..protected("b", "a"), weight: most }]).cost
+    == most
+}
+
+fn check_against_model(edges: [Edge<Int>]) {
+  plan = cut_edges(edges) catch refusal {
+    :protected_loop(steps) = refusal else panic("refused because {refusal}")
+    expect model.is_loop(edges, steps) and steps.all(step => edges[step].is_protected)
+    return
+  }
+
+  removed = plan.cuts.map(cut => cut.index)
+  left = model.without_edges(edges, removed)
+  expect not model.has_loop(left)
+  expect removed.is_sorted() and removed.all(index => not edges[index].is_protected)
+  expect plan.cost == edges.sum(edge => edge.weight) - left.sum(edge => edge.weight)
+
+  names = Set.of(edges.flat_map(edge => [edge.from, edge.to]))
+  expect plan.order.sorted() == names.keys().sorted()
+  expect left.all(edge => model.points_forward(edge, plan.order))
+  expect removed.all(index => not model.points_forward(edges[index], plan.order))
+}
+
+test "any small graph's plan keeps the rules" (sketches: List<Sketch>) {
+  check_against_model(model.edges_from(sketches))
+}

@@ -1,0 +1,44 @@
+// Slow, obvious versions of the spec's words, which share no code with the package.
+import cyclebreaker { Edge, Loop }
+
+// With so few nodes, generated graphs are full of loops, self-loops and parallel edges.
+pub type Name = Int where 0 <= it < 5
+pub data Sketch { from: Name, to: Name, weight: u8, die: Name }
+
+// About one edge in five is protected. There are at most ten, so that every subset can be tried.
+pub fn edges_from(sketches: [Sketch]) -> List<Edge<Int>> {
+  sketches.first_items(10).map(sketch => Edge<Int> {
+    from: sketch.from,
+    to: sketch.to,
+    weight: sketch.weight,
+    is_protected: sketch.die == 3,
+  })
+}
+
+// Drops the edges that lead nowhere until none do. Any that are left go round in circles.
+pub fn has_loop(edges: [Edge<Int>]) -> Bool {
+  onward = edges.filter(edge => edges.any(next => next.from == edge.to))
+  if onward.size == edges.size { not edges.is_empty() } else { has_loop(onward) }
+}
+
+// Whether these edges lead one to the next and back to the first, without repeating a node.
+pub fn is_loop(edges: [Edge<Int>], steps: Loop) -> Bool {
+  for at, step in steps {
+    if edges[step].to != edges[steps[(at + 1) % steps.size]].from { return false }
+  }
+
+  not steps.is_empty() and Set.of(steps.map(step => edges[step].from)).size == steps.size
+}
+
+pub fn without_edges(edges: [Edge<Int>], removed: [Size]) -> List<Edge<Int>> {
+  var left = List<Edge<Int>>()
+  for index, edge in edges {
+    if not removed.has(index) { left.push(edge) }
+  }
+
+  left
+}
+
+pub fn points_forward(edge: Edge<Int>, order: [Int]) -> Bool {
+  order.find(edge.from) is some(from) and order.find(edge.to) is some(to) and from < to
+}
