@@ -1,5 +1,7 @@
 // Orders the nodes so that little weight points backward, and no protected edge does.
-import ./links { Links }
+import ./lineup { Lineup }
+import ./links { Links, Link }
+import ./placing { Pull }
 import ./puzzle { Puzzle }
 
 // A node's edges to and from the other nodes that aren't placed yet. `balance` is the weight that
@@ -63,4 +65,47 @@ fn offer(edit queue: Heap<Candidate>, node: Size, tally: Tally) {
 
 fn is_better(a: Candidate, b: Candidate) -> Bool {
   (a.is_free, a.balance, b.node) > (b.is_free, b.balance, a.node)
+}
+
+// Moves one node at a time to its best place, until no such move lightens what points backward.
+pub fn improve(puzzle: Puzzle, links: Links, edit lineup: Lineup) {
+  // A node's best place can only change when one of its neighbors moves.
+  var waiting = Deque<Size>(), is_waiting = List.filled(puzzle.node_count, true)
+  for node in lineup.nodes() { waiting.push_back(node) }
+
+  var pulls = List<Pull>()
+  while waiting.pop_front() is some(node) {
+    is_waiting[node] = false
+    pulls.clear()
+    add_pulls(edit pulls, puzzle, lineup, links.outgoing.of(node), is_successor: true)
+    add_pulls(edit pulls, puzzle, lineup, links.incoming.of(node), is_successor: false)
+    pulls.retain(pull => pull.neighbor != node)
+    pulls.sort_by(pull => pull.rank)
+
+    var price: i128 = 0
+    for pull in pulls {
+      if pull.is_against(lineup.rank(node)) { price += pull.price }
+    }
+
+    place = placing.best_place(lineup, pulls)
+    if place.price >= price { continue }
+
+    lineup.move_after(node, place.anchor)
+    for pull in pulls {
+      if not replace(edit is_waiting[pull.neighbor], true) { waiting.push_back(pull.neighbor) }
+    }
+  }
+}
+
+fn add_pulls(
+  edit pulls: List<Pull>,
+  puzzle: Puzzle,
+  lineup: Lineup,
+  row: [Link],
+  is_successor: Bool,
+) {
+  for link in row {
+    price = placing.price_of(puzzle.items[link.edge])
+    pulls.push(Pull { neighbor: link.node, rank: lineup.rank(link.node), is_successor, price })
+  }
 }

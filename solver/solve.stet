@@ -27,7 +27,8 @@ pub fn solve(puzzle: Puzzle) -> Plan<Size> fails Refusal {
   }
 
   links = Links(puzzle, _ => true)
-  lineup = Lineup(edge_order.greedy_order(puzzle, links))
+  var lineup = Lineup(edge_order.greedy_order(puzzle, links))
+  edge_order.improve(puzzle, links, edit lineup)
   var cuts = List<Cut>()
   for index, arc in puzzle.arcs {
     is_on_loop = links.components[arc.from] == links.components[arc.to]

@@ -42,3 +42,9 @@ pub fn without_edges(edges: [Edge<Int>], removed: [Size]) -> List<Edge<Int>> {
 pub fn points_forward(edge: Edge<Int>, order: [Int]) -> Bool {
   order.find(edge.from) is some(from) and order.find(edge.to) is some(to) and from < to
 }
+
+// The weight that points backward in this order, or none if a protected edge does.
+pub fn backward_weight(edges: [Edge<Int>], order: [Int]) -> Int? {
+  backward = edges.filter(edge => not points_forward(edge, order))
+  if backward.any(edge => edge.is_protected) { none } else { backward.sum(edge => edge.weight) }
+}
