@@ -1,4 +1,5 @@
 // Orders the nodes so that little weight points backward, and no protected edge does.
+import ./draft { Draft }
 import ./lineup { Lineup }
 import ./links { Links, Link }
 import ./placing { Pull }
@@ -10,10 +11,27 @@ type Tally { ins: Int = 0, outs: Int = 0, protected_ins: Int = 0, balance: Int =
 
 type Candidate { is_free: Bool, balance: Int, node: Size }
 
+// Chooses the edges to cut. The protected edges must have no loop.
+pub fn choose_cuts(puzzle: Puzzle, links: Links) -> Draft {
+  var draft = Draft(puzzle, greedy_order(puzzle, links))
+
+  // Putting an edge back reorders the nodes, which may open up more moves.
+  loop {
+    improve(puzzle, links, edit draft.lineup)
+    for node in 0..puzzle.node_count {
+      for link in links.outgoing.of(node) {
+        draft.is_removed[link.edge] = draft.lineup.rank(link.node) <= draft.lineup.rank(node)
+      }
+    }
+
+    if not draft.put_back_needless(puzzle, links) { return draft }
+  }
+}
+
 // The greedy rule of Eades, Lin and Smyth, with weights. A node that nothing leaves goes to the
 // back, and one that nothing enters goes to the front, both for free. Failing that, the node with
-// the best balance goes to the front. The protected edges must have no loop.
-pub fn greedy_order(puzzle: Puzzle, links: Links) -> List<Size> {
+// the best balance goes to the front.
+fn greedy_order(puzzle: Puzzle, links: Links) -> List<Size> {
   var tallies = List.filled(puzzle.node_count, Tally {})
   for node in 0..puzzle.node_count {
     for link in links.outgoing.of(node) { count_edge(edit tallies, puzzle, link.edge, 1) }
@@ -68,7 +86,7 @@ fn is_better(a: Candidate, b: Candidate) -> Bool {
 }
 
 // Moves one node at a time to its best place, until no such move lightens what points backward.
-pub fn improve(puzzle: Puzzle, links: Links, edit lineup: Lineup) {
+fn improve(puzzle: Puzzle, links: Links, edit lineup: Lineup) {
   // A node's best place can only change when one of its neighbors moves.
   var waiting = Deque<Size>(), is_waiting = List.filled(puzzle.node_count, true)
   for node in lineup.nodes() { waiting.push_back(node) }

@@ -18,8 +18,9 @@ pub fn Item.stake(self) -> Weight {
   if @is_protected { 0 } else { @weight }
 }
 
-// An item to remove.
-pub data Cut { index: Size }
+// An item to remove, and a loop that would be back if it alone were put back. The loop starts at
+// the item.
+pub data Cut { index: Size, restores: Loop }
 
 // What to remove, and what that leaves. Edges and cuts are given by their positions in the input.
 pub data Plan<N: Owned> {

@@ -1,6 +1,5 @@
 // Runs the solver's steps in turn.
 import ./edge_order
-import ./lineup { Lineup }
 import ./links { Links, max_count }
 import ./puzzle { Cut, Loop, Plan, Puzzle }
 import ./search
@@ -27,16 +26,11 @@ pub fn solve(puzzle: Puzzle) -> Plan<Size> fails Refusal {
   }
 
   links = Links(puzzle, _ => true)
-  var lineup = Lineup(edge_order.greedy_order(puzzle, links))
-  edge_order.improve(puzzle, links, edit lineup)
-  var cuts = List<Cut>()
-  for index, arc in puzzle.arcs {
-    is_on_loop = links.components[arc.from] == links.components[arc.to]
-    if is_on_loop and lineup.rank(arc.from) >= lineup.rank(arc.to) { cuts.push(Cut { index }) }
-  }
+  draft = edge_order.choose_cuts(puzzle, links)
+  cuts = draft.removed_items().map(index => Cut { index, restores: draft.reasons[index] })
 
   // The lineup is only right within each component, since the links leave out the other edges.
-  order = lineup.nodes().sorted_by(node => -Int(links.components[node]))
+  order = draft.lineup.nodes().sorted_by(node => -Int(links.components[node]))
   Plan { cost: cuts.sum(cut => puzzle.items[cut.index].weight), cuts, order }
 }
 

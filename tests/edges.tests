@@ -1,4 +1,4 @@
-import cyclebreaker { Edge, Weight, cut_edges }
+import cyclebreaker { Cut, Edge, Weight, cut_edges }
 import ./model { Sketch }
 
 fn edge(from: Str, to: Str, weight: Weight = 1) -> Edge<Text> { Edge { from, to, weight } }
@@ -14,6 +14,15 @@ expect cut_indexes([edge("a", "b", 5), protected("b", "a")]) == [0]
 test "a graph without loops is only sorted" {
   plan = cut_edges([edge("b", "c"), edge("a", "b"), edge("a", "c")])
   expect plan.cuts == [] and plan.cost == 0 and plan.order == ["a", "b", "c"]
+}
+
+test "each cut comes with the loop that it would restore" {
+  plan = cut_edges([edge("a", "b", 4), edge("b", "c", 4), edge("c", "a"), edge("b", "a", 2)])
+  expect plan.cuts == [Cut { index: 2, restores: [2, 0, 1] }, Cut { index: 3, restores: [3, 0] }]
+}
+
+test "edges that weigh nothing still aren't cut needlessly" {
+  expect cut_indexes([edge("a", "b", 0), edge("c", "a", 0), edge("b", "c", 0)]).size == 1
 }
 
 test "parallel edges are weighed together" {
@@ -50,6 +59,12 @@ fn check_against_model(edges: [Edge<Int>]) {
   expect not model.has_loop(left)
   expect removed.is_sorted() and removed.all(index => not edges[index].is_protected)
   expect plan.cost == edges.sum(edge => edge.weight) - left.sum(edge => edge.weight)
+
+  for cut in plan.cuts {
+    expect model.has_loop(left + [edges[cut.index]])
+    expect model.is_loop(edges, cut.restores) and cut.restores[0] == cut.index
+    expect cut.restores[1..].all(step => not removed.has(step))
+  }
 
   names = Set.of(edges.flat_map(edge => [edge.from, edge.to]))
   expect plan.order.sorted() == names.keys().sorted()

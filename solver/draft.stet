@@ -1,0 +1,76 @@
+// A set of cuts that leaves no loop, and the step that puts back the ones that aren't needed.
+import ./lineup { Lineup }
+import ./links { Link, Links }
+import ./puzzle { Loop, Puzzle }
+import ./search { Search }
+
+// Every link that isn't removed points forward in the lineup.
+pub data Draft {
+  lineup: Lineup,
+  is_removed: List<Bool>,
+  // For each item, the last loop that was found to need its removal, or else an empty list.
+  reasons: List<Loop>,
+}
+
+// Nothing is marked as removed yet, so that's up to the caller.
+pub fn Draft.new(puzzle: Puzzle, order: [Size]) -> Draft {
+  Draft {
+    lineup: Lineup(order),
+    is_removed: List.filled(puzzle.items.size, false),
+    reasons: List.filled(puzzle.items.size, Loop()),
+  }
+}
+
+pub fn Draft.removed_items(self) -> List<Size> {
+  List.filled_by(@is_removed.size, item => Size(item)).filter(item => @is_removed[item])
+}
+
+// Puts back each item that brings no loop with it, heaviest first, and finds a reason for each of
+// the rest. Putting one back breaks no other's reason, so one pass is enough. Returns whether any
+// was put back.
+pub fn Draft.put_back_needless(edit self, puzzle: Puzzle, links: Links) -> Bool {
+  var search = Search(puzzle.node_count), has_changed = false
+  for item in @removed_items().sorted_by(item => -puzzle.items[item].weight) {
+    @is_removed[item] = false
+    if not @is_intact(@reasons[item]) {
+      @reasons[item] = @make_room(puzzle, links, edit search, item) else []
+    }
+
+    if @reasons[item].is_empty() { has_changed = true } else { @is_removed[item] = true }
+  }
+
+  has_changed
+}
+
+fn Draft.is_intact(self, reason: Loop) -> Bool {
+  not reason.is_empty() and reason.all(edge => not @is_removed[edge])
+}
+
+// Reorders the lineup so that an item that has just been put back points forward, or else returns
+// the loop that makes that impossible.
+fn Draft.make_room(
+  edit self,
+  puzzle: Puzzle,
+  links: Links,
+  edit search: Search,
+  item: Size,
+) -> Loop? {
+  origin = puzzle.arcs[item].from
+  step = Link { node: u32(puzzle.arcs[item].to), edge: u32(item) }
+  low = @lineup.rank(step.node)
+  high = @lineup.rank(origin)
+  if high < low { return none }
+
+  // All the other edges point forward, so a way back to the origin stays between those two ranks.
+  outcome = search.find_loop(puzzle, links, origin, [step], link => {
+    low <= @lineup.rank(link.node) <= high and not @is_removed[link.edge]
+  })
+
+  match take outcome {
+    :found(reason) => return reason
+    :dead_end(nodes) => @lineup.move_all_after(nodes, origin)
+    :no_way_in(nodes) => @lineup.move_all_after(nodes, @lineup.before(step.node))
+  }
+
+  none
+}
