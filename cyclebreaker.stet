@@ -12,6 +12,7 @@ pub type Weight = puzzle.Weight
 pub type Loop = puzzle.Loop
 
 pub type Cut = puzzle.Cut
+pub type PackedLoop = puzzle.PackedLoop
 pub type Plan<N: Owned> = puzzle.Plan<N>
 pub type Refusal = solve.Refusal
 
@@ -49,6 +50,8 @@ fn with_names<N: Key + Copy + Owned>(take plan: Plan<Size>, names: Set<N>) -> Pl
   Plan {
     cuts: take plan.cuts,
     cost: plan.cost,
+    lower_bound: plan.lower_bound,
+    packing: take plan.packing,
     order: plan.order.map(node => copy names.key_at(node)),
   }
 }

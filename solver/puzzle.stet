@@ -22,12 +22,20 @@ pub fn Item.stake(self) -> Weight {
 // the item.
 pub data Cut { index: Size, restores: Loop }
 
+// A loop, and the part of the lower bound that it accounts for.
+pub data PackedLoop { edges: Loop, amount: Weight }
+
 // What to remove, and what that leaves. Edges and cuts are given by their positions in the input.
 pub data Plan<N: Owned> {
   // In the order of the input.
   cuts: List<Cut>,
   // The total weight of the cuts.
   cost: Int,
+  // No way of breaking every loop costs less than this. If it equals `cost`, the plan is the best.
+  lower_bound: Int,
+  // The evidence for the bound, which is the sum of these amounts. The loops through anything that
+  // could be removed have amounts that add up to at most its weight.
+  packing: List<PackedLoop>,
   // The nodes that remain, ordered so that every remaining edge points forward.
   order: List<N>,
 }

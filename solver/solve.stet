@@ -1,6 +1,7 @@
 // Runs the solver's steps in turn.
 import ./edge_order
 import ./links { Links, max_count }
+import ./packing { pack_loops }
 import ./puzzle { Cut, Loop, Plan, Puzzle }
 import ./search
 
@@ -28,10 +29,13 @@ pub fn solve(puzzle: Puzzle) -> Plan<Size> fails Refusal {
   links = Links(puzzle, _ => true)
   draft = edge_order.choose_cuts(puzzle, links)
   cuts = draft.removed_items().map(index => Cut { index, restores: draft.reasons[index] })
+  packing = pack_loops(puzzle, links, cuts)
 
   // The lineup is only right within each component, since the links leave out the other edges.
   order = draft.lineup.nodes().sorted_by(node => -Int(links.components[node]))
-  Plan { cost: cuts.sum(cut => puzzle.items[cut.index].weight), cuts, order }
+  cost = cuts.sum(cut => puzzle.items[cut.index].weight)
+  lower_bound = packing.sum(packed => packed.amount)
+  Plan { cuts, cost, lower_bound, packing, order }
 }
 
 // After this, no sum of stakes can overflow.

@@ -1,4 +1,4 @@
-import cyclebreaker { Cut, Edge, Weight, cut_edges }
+import cyclebreaker { Cut, Edge, Plan, Weight, cut_edges }
 import ./model { Sketch }
 
 fn edge(from: Str, to: Str, weight: Weight = 1) -> Edge<Text> { Edge { from, to, weight } }
@@ -47,6 +47,35 @@ test "weights may add up to the largest Int, not counting protected ones" {
     == most
 }
 
+test "loops that share nothing each add to the bound" {
+  plan = cut_edges([edge("a", "b", 3), edge("b", "a", 7), edge("b", "c", 9), edge("c", "b", 4)])
+  expect plan.cost == 7 and plan.lower_bound == 7
+  expect plan.packing.map(packed => (packed.edges, packed.amount)) == [([0, 1], 3), ([3, 2], 4)]
+}
+
+test "any number of loops may share a protected edge" {
+  plan = cut_edges([protected("a", "b"), edge("b", "a", 3), edge("b", "a", 4)])
+  expect plan.cost == 7 and plan.lower_bound == 7
+}
+
+// The packing fits within the weights, and no other loop would.
+fn check_packing(edges: [Edge<Int>], plan: Plan<Int>) {
+  expect plan.lower_bound == plan.packing.sum(packed => packed.amount)
+  expect plan.packing.all(packed => packed.amount > 0 and model.is_loop(edges, packed.edges))
+
+  var with_room = List<Edge<Int>>()
+  for index, edge in edges {
+    load = plan.packing.filter(packed => packed.edges.has(index)).sum(packed => packed.amount)
+    if edge.is_protected or load < edge.weight {
+      with_room.push(edge)
+    } else {
+      expect load == edge.weight
+    }
+  }
+
+  expect not model.has_loop(with_room)
+}
+
 fn check_against_model(edges: [Edge<Int>]) {
   plan = cut_edges(edges) catch refusal {
     :protected_loop(steps) = refusal else panic("refused because {refusal}")
@@ -65,6 +94,9 @@ fn check_against_model(edges: [Edge<Int>]) {
     expect model.is_loop(edges, cut.restores) and cut.restores[0] == cut.index
     expect cut.restores[1..].all(step => not removed.has(step))
   }
+
+  expect model.least_edge_cost(edges) is some(least) and plan.lower_bound <= least <= plan.cost
+  check_packing(edges, plan)
 
   names = Set.of(edges.flat_map(edge => [edge.from, edge.to]))
   expect plan.order.sorted() == names.keys().sorted()

@@ -48,3 +48,19 @@ pub fn backward_weight(edges: [Edge<Int>], order: [Int]) -> Int? {
   backward = edges.filter(edge => not points_forward(edge, order))
   if backward.any(edge => edge.is_protected) { none } else { backward.sum(edge => edge.weight) }
 }
+
+// Every subset of 0..count.
+fn subsets(count: Size) -> List<List<Size>> {
+  if count == 0 { return [[]] }
+  smaller = subsets(count - 1)
+  smaller + smaller.map(subset => subset + [count - 1])
+}
+
+// The true minimum, by trying every set of edges. It's none if no set will do.
+pub fn least_edge_cost(edges: [Edge<Int>]) -> Int? {
+  subsets(edges.size)
+    .filter(removed => removed.all(index => not edges[index].is_protected))
+    .filter(removed => not has_loop(without_edges(edges, removed)))
+    .map(removed => removed.sum(index => edges[index].weight))
+    .min()
+}
