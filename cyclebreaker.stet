@@ -1,4 +1,4 @@
-// Chooses a light set of edges whose removal leaves a directed graph without loops.
+// Chooses a light set of edges or nodes whose removal leaves a directed graph without loops.
 
 pub module
 
@@ -19,12 +19,63 @@ pub type Refusal = solve.Refusal
 // A link between two nodes, which are named by any type that can be a Map's key.
 pub data Edge<N: Owned> { from: N, to: N, weight: Weight = 1, is_protected: Bool = false }
 
+pub data Node<N: Owned> { name: N, weight: Weight = 1, is_protected: Bool = false }
+
 // Chooses edges to remove. Each cut's `index` is a position in `edges`.
 pub fn cut_edges<N: Key + Copy + Owned>(edges: [Edge<N>]) -> Plan<N> fails Refusal {
   names = names_in(edges)
-  items = edges.map(edge => Item { weight: edge.weight, is_protected: edge.is_protected })
-  plan = solve.solve(Puzzle { node_count: names.size, arcs: arcs_of(edges, names), items })
+  with_names(solve.solve(edge_puzzle(edges, names)), names)
+}
+
+// Chooses nodes to remove. Each cut's `index` is a position in `nodes`, and the edges' weights play
+// no part. A node takes its edges with it, so both ends of a protected edge stay.
+pub fn cut_nodes<N: Key + Copy + Owned>(nodes: [Node<N>], edges: [Edge<N>]) -> Plan<N>
+    fails Refusal {
+  names = listed_names(nodes, edges)
+  plan = solve.solve(node_puzzle(nodes, edges, names)) catch :pinned_loop(found) {
+    // A loop of protected edges is the plainer reason, so it's given whenever there is one.
+    solve.refuse_if_stuck(edge_puzzle(edges, names))
+    fail :pinned_loop(found)
+  }
+
   with_names(plan, names)
+}
+
+// Lists the nodes that the edges mention, in order of first mention, each with a weight of 1.
+pub fn nodes_of<N: Key + Copy + Owned>(edges: [Edge<N>]) -> List<Node<N>> {
+  names_in(edges).map(name => Node { name })
+}
+
+fn edge_puzzle<N: Key + Copy + Owned>(edges: [Edge<N>], names: Set<N>) -> Puzzle {
+  items = edges.map(edge => Item { weight: edge.weight, is_protected: edge.is_protected })
+  Puzzle { mode: :edges, node_count: names.size, arcs: arcs_of(edges, names), items }
+}
+
+fn node_puzzle<N: Key + Copy + Owned>(nodes: [Node<N>], edges: [Edge<N>], names: Set<N>) -> Puzzle {
+  arcs = arcs_of(edges, names)
+  var items = nodes.map(node => Item { weight: node.weight, is_protected: node.is_protected })
+  for index, edge in edges {
+    if edge.is_protected {
+      items[arcs[index].from].is_protected = true
+      items[arcs[index].to].is_protected = true
+    }
+  }
+
+  Puzzle { mode: :nodes, node_count: names.size, arcs, items }
+}
+
+// A name that's repeated or missing is most likely a slip, and a guess would hide it.
+fn listed_names<N: Key + Copy + Owned>(nodes: [Node<N>], edges: [Edge<N>]) -> Set<N> fails Refusal {
+  var names = Set<N>()
+  for index, node in nodes {
+    if not names.add(node.name) { fail :duplicate_node(index) }
+  }
+
+  for index, edge in edges {
+    if not names.has(edge.from) or not names.has(edge.to) { fail :unknown_node(index) }
+  }
+
+  names
 }
 
 // The nodes that the edges mention, in order of first mention.

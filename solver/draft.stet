@@ -1,10 +1,10 @@
 // A set of cuts that leaves no loop, and the step that puts back the ones that aren't needed.
 import ./lineup { Lineup }
-import ./links { Link, Links }
+import ./links { Links }
 import ./puzzle { Loop, Puzzle }
 import ./search { Search }
 
-// Every link that isn't removed points forward in the lineup.
+// Every link that's left after the removals points forward in the lineup.
 pub data Draft {
   lineup: Lineup,
   is_removed: List<Bool>,
@@ -32,7 +32,7 @@ pub fn Draft.put_back_needless(edit self, puzzle: Puzzle, links: Links) -> Bool 
   var search = Search(puzzle.node_count), has_changed = false
   for item in @removed_items().sorted_by(item => -puzzle.items[item].weight) {
     @is_removed[item] = false
-    if not @is_intact(@reasons[item]) {
+    if not @is_intact(puzzle, @reasons[item]) {
       @reasons[item] = @make_room(puzzle, links, edit search, item) else []
     }
 
@@ -42,8 +42,8 @@ pub fn Draft.put_back_needless(edit self, puzzle: Puzzle, links: Links) -> Bool 
   has_changed
 }
 
-fn Draft.is_intact(self, reason: Loop) -> Bool {
-  not reason.is_empty() and reason.all(edge => not @is_removed[edge])
+fn Draft.is_intact(self, puzzle: Puzzle, reason: Loop) -> Bool {
+  not reason.is_empty() and reason.all(edge => not @is_removed[puzzle.item_of(edge)])
 }
 
 // Reorders the lineup so that an item that has just been put back points forward, or else returns
@@ -55,22 +55,32 @@ fn Draft.make_room(
   edit search: Search,
   item: Size,
 ) -> Loop? {
-  origin = puzzle.arcs[item].from
-  step = Link { node: u32(puzzle.arcs[item].to), edge: u32(item) }
-  low = @lineup.rank(step.node)
+  origin = puzzle.origin_of(item)
+  if puzzle.mode is :nodes { @move_behind_sources(links, origin) }
+
+  steps = links.first_steps(puzzle, item).filter(step => not @is_removed[step.item(puzzle.mode)])
+  earliest = try steps.min_by(step => @lineup.rank(step.node))
+  low = @lineup.rank(earliest.node)
   high = @lineup.rank(origin)
   if high < low { return none }
 
   // All the other edges point forward, so a way back to the origin stays between those two ranks.
-  outcome = search.find_loop(puzzle, links, origin, [step], link => {
-    low <= @lineup.rank(link.node) <= high and not @is_removed[link.edge]
+  outcome = search.find_loop(puzzle, links, origin, steps, link => {
+    low <= @lineup.rank(link.node) <= high and not @is_removed[link.item(puzzle.mode)]
   })
 
   match take outcome {
     :found(reason) => return reason
     :dead_end(nodes) => @lineup.move_all_after(nodes, origin)
-    :no_way_in(nodes) => @lineup.move_all_after(nodes, @lineup.before(step.node))
+    :no_way_in(nodes) => @lineup.move_all_after(nodes, @lineup.before(earliest.node))
   }
 
   none
+}
+
+// Moves a node so that all the edges that still come into it point forward.
+fn Draft.move_behind_sources(edit self, links: Links, node: Size) {
+  sources = links.incoming.of(node).filter(link => link.node != node and not @is_removed[link.node])
+  last = sources.max_by(link => @lineup.rank(link.node))
+  @lineup.move_after(node, if last is some(link) { link.node } else { @lineup.front() })
 }

@@ -1,7 +1,7 @@
 // The edges into and out of each node. Those that lie on no loop are left out, so that no later
 // step spends time on them or is tempted to cut one.
 import graph
-import ./puzzle { Puzzle }
+import ./puzzle { Mode, Puzzle }
 
 // The most nodes, and the most edges, that the graph package takes.
 pub const max_count = 1 << 30
@@ -36,6 +36,22 @@ pub fn Links.new(puzzle: Puzzle, is_included: fn(Size) -> Bool) -> Links {
   }
 }
 
+// The links that an item's loops begin with.
+pub fn Links.first_steps(self, puzzle: Puzzle, item: Size) -> List<Link> {
+  match puzzle.mode {
+    :edges => [Link { node: u32(puzzle.arcs[item].to), edge: u32(item) }]
+    :nodes => copy @outgoing.of(item)
+  }
+}
+
+// The item that a search passes through by following this link, in either direction.
+pub fn Link.item(self, mode: Mode) -> Size {
+  match mode {
+    :edges => @edge
+    :nodes => @node
+  }
+}
+
 fn Rows.new(
   count: Size,
   edges: [Size],
@@ -58,3 +74,7 @@ fn Rows.new(
 }
 
 pub fn Rows.of(self, row: Size) -> [Link] { @links[@starts[row]..@starts[row + 1]] }
+
+pub fn Links.has_self_loop(self, node: Size) -> Bool {
+  @outgoing.of(node).any(link => link.node == node)
+}

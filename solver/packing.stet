@@ -1,6 +1,6 @@
 // Packs loops into the graph: each gets an amount, and the amounts of the loops through an item add
 // up to no more than its weight. Whoever breaks every loop pays for every amount at least once.
-import ./links { Link, Links }
+import ./links { Links }
 import ./puzzle { Cut, Loop, PackedLoop, Puzzle }
 import ./search { Search }
 
@@ -42,13 +42,13 @@ fn is_shorter(a: Lead, b: Lead) -> Bool { (a.length, a.item) < (b.length, b.item
 
 // Returns a shortest loop through this item on which every item has weight to spare.
 fn Packer.loop_through(edit self, puzzle: Puzzle, links: Links, item: Size) -> Loop? {
-  origin = puzzle.arcs[item].from
-  region = @regions[origin]
-  step = Link { node: u32(puzzle.arcs[item].to), edge: u32(item) }
-  if @spare[item] == 0 or @regions[step.node] != region { return none }
+  if @spare[item] == 0 { return none }
 
-  outcome = @search.find_loop(puzzle, links, origin, [step], link => {
-    @spare[link.edge] > 0 and @regions[link.node] == region
+  origin = puzzle.origin_of(item)
+  region = @regions[origin]
+  steps = links.first_steps(puzzle, item)
+  outcome = @search.find_loop(puzzle, links, origin, steps, link => {
+    @spare[link.item(puzzle.mode)] > 0 and @regions[link.node] == region
   })
 
   match take outcome {
@@ -64,9 +64,10 @@ fn Packer.loop_through(edit self, puzzle: Puzzle, links: Links, item: Size) -> L
 
 // Gives a loop as much as its tightest item has left.
 fn Packer.fill(edit self, puzzle: Puzzle, take edges: Loop) -> PackedLoop {
-  amount = edges.map(edge => @spare[edge]).min() else panic("a loop has an edge")
-  for edge in edges {
-    if not puzzle.items[edge].is_protected { @spare[edge] -= amount }
+  items = edges.map(edge => puzzle.item_of(edge))
+  amount = items.map(item => @spare[item]).min() else panic("a loop has an edge")
+  for item in items {
+    if not puzzle.items[item].is_protected { @spare[item] -= amount }
   }
 
   PackedLoop { edges, amount }

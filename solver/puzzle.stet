@@ -10,8 +10,27 @@ pub data Arc { from: Size, to: Size }
 // Something that could be removed.
 pub data Item { weight: Weight, is_protected: Bool }
 
-// There's an item for each arc.
-pub data Puzzle { node_count: Size, arcs: List<Arc>, items: List<Item> }
+// Whether there's an item for each arc or for each node.
+pub type Mode = edges | nodes
+
+pub data Puzzle { mode: Mode, node_count: Size, arcs: List<Arc>, items: List<Item> }
+
+// The item that an edge goes with. A node is given the edges that leave it, since every loop
+// through it has one of those.
+pub fn Puzzle.item_of(self, edge: Size) -> Size {
+  match @mode {
+    :edges => edge
+    :nodes => @arcs[edge].from
+  }
+}
+
+// The node that an item's edges leave.
+pub fn Puzzle.origin_of(self, item: Size) -> Size {
+  match @mode {
+    :edges => @arcs[item].from
+    :nodes => item
+  }
+}
 
 // What an item counts for when choices are weighed. A protected one isn't a choice.
 pub fn Item.stake(self) -> Weight {

@@ -25,7 +25,7 @@ pub fn Search.new(node_count: Size) -> Search {
   }
 }
 
-// Finds a shortest loop that leaves `origin` by one of `first_steps`, and otherwise uses only links
+// Finds a shortest loop that leaves `origin` by one of `first_steps`, and uses only links
 // that pass `may_follow`. The side with less work goes next, so a search that finds nothing costs
 // about as much as its smaller side.
 pub fn Search.find_loop(
@@ -40,6 +40,7 @@ pub fn Search.find_loop(
   @behind.restart()
   @behind.reach(edit @visits, links.incoming, Link { node: u32(origin), edge: 0 })
   for step in first_steps {
+    if not may_follow(step) { continue }
     if step.node == origin { return :found([step.edge]) }
     if @visits[step.node].mark != @ahead.mark { @ahead.reach(edit @visits, links.outgoing, step) }
   }

@@ -1,12 +1,16 @@
 // Runs the solver's steps in turn.
 import ./edge_order
 import ./links { Links, max_count }
+import ./node_order
 import ./packing { pack_loops }
 import ./puzzle { Cut, Loop, Plan, Puzzle }
 import ./search
 
 pub type Refusal =
   | protected_loop(Loop)  // Every edge of this loop is protected.
+  | pinned_loop(Loop)     // Every node on this loop is protected, or has a protected edge.
+  | duplicate_node(Size)  // The node at this position has the name of an earlier one.
+  | unknown_node(Size)    // The edge at this position names a node that wasn't listed.
   | too_heavy             // The weights that aren't protected add up to more than an Int holds.
   | too_large             // There are more than 2^30 edges or nodes.
 
@@ -14,6 +18,9 @@ Refusal is Shown {
   fn text(self) -> Text {
     match self {
       :protected_loop(edges) => "the edges at {edges} form a loop, and all of them are protected"
+      :pinned_loop(edges) => "the edges at {edges} form a loop on which no node may be removed"
+      :duplicate_node(index) => "the node at {index} has the same name as an earlier one"
+      :unknown_node(index) => "the edge at {index} names a node that isn't listed"
       :too_heavy => "the weights add up to more than {Int.max_value()}"
       :too_large => "there are more than {max_count} edges or nodes"
     }
@@ -22,20 +29,35 @@ Refusal is Shown {
 
 pub fn solve(puzzle: Puzzle) -> Plan<Size> fails Refusal {
   refuse_if_too_big(puzzle)
-  if search.any_loop(puzzle, edge => puzzle.items[edge].is_protected) is some(found) {
-    fail :protected_loop(found)
-  }
+  refuse_if_stuck(puzzle)
 
   links = Links(puzzle, _ => true)
-  draft = edge_order.choose_cuts(puzzle, links)
+  draft = match puzzle.mode {
+    :edges => edge_order.choose_cuts(puzzle, links)
+    :nodes => node_order.choose_cuts(puzzle, links)
+  }
+
   cuts = draft.removed_items().map(index => Cut { index, restores: draft.reasons[index] })
   packing = pack_loops(puzzle, links, cuts)
 
   // The lineup is only right within each component, since the links leave out the other edges.
-  order = draft.lineup.nodes().sorted_by(node => -Int(links.components[node]))
+  var order = draft.lineup.nodes().sorted_by(node => -Int(links.components[node]))
+  if puzzle.mode is :nodes { order.retain(node => not draft.is_removed[node]) }
+
   cost = cuts.sum(cut => puzzle.items[cut.index].weight)
   lower_bound = packing.sum(packed => packed.amount)
   Plan { cuts, cost, lower_bound, packing, order }
+}
+
+// Fails if there's a loop on which nothing may be removed.
+pub fn refuse_if_stuck(puzzle: Puzzle) fails Refusal {
+  if search.any_loop(puzzle, edge => puzzle.items[puzzle.item_of(edge)].is_protected)
+      is some(found) {
+    match puzzle.mode {
+      :edges => fail :protected_loop(found)
+      :nodes => fail :pinned_loop(found)
+    }
+  }
 }
 
 // After this, no sum of stakes can overflow.

@@ -1,8 +1,7 @@
-import cyclebreaker { Cut, Edge, Plan, Weight, cut_edges }
+import cyclebreaker { Cut, Edge, Plan, cut_edges }
+import ./helpers { edge, protected }
 import ./model { Sketch }
 
-fn edge(from: Str, to: Str, weight: Weight = 1) -> Edge<Text> { Edge { from, to, weight } }
-fn protected(from: Str, to: Str) -> Edge<Text> { Edge { from, to, is_protected: true } }
 fn cut_indexes(edges: [Edge<Text>]) -> List<Size> { cut_edges(edges).cuts.map(cut => cut.index) }
 
 expect cut_indexes([]) == []

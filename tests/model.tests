@@ -1,5 +1,5 @@
 // Slow, obvious versions of the spec's words, which share no code with the package.
-import cyclebreaker { Edge, Loop }
+import cyclebreaker { Edge, Loop, Node }
 
 // With so few nodes, generated graphs are full of loops, self-loops and parallel edges.
 pub type Name = Int where 0 <= it < 5
@@ -62,5 +62,23 @@ pub fn least_edge_cost(edges: [Edge<Int>]) -> Int? {
     .filter(removed => removed.all(index => not edges[index].is_protected))
     .filter(removed => not has_loop(without_edges(edges, removed)))
     .map(removed => removed.sum(index => edges[index].weight))
+    .min()
+}
+
+// In the tests of the node mode, a node's name is its position.
+pub fn without_nodes(edges: [Edge<Int>], removed: [Size]) -> List<Edge<Int>> {
+  edges.filter(edge => removed.all(node => node != edge.from and node != edge.to))
+}
+
+pub fn must_stay(node: Node<Int>, edges: [Edge<Int>]) -> Bool {
+  node.is_protected or edges.any(edge => edge.is_protected and [edge.from, edge.to].has(node.name))
+}
+
+// The true minimum, by trying every set of nodes. It's none if no set will do.
+pub fn least_node_cost(nodes: [Node<Int>], edges: [Edge<Int>]) -> Int? {
+  subsets(nodes.size)
+    .filter(removed => removed.all(index => not must_stay(nodes[index], edges)))
+    .filter(removed => not has_loop(without_nodes(edges, removed)))
+    .map(removed => removed.sum(index => nodes[index].weight))
     .min()
 }
