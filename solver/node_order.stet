@@ -1,7 +1,11 @@
 // Orders as heavy a set of nodes as it can with no edge pointing backward. The rest are removed.
 import ./draft { Draft }
-import ./links { Links }
+import ./links { Link, Links }
+import ./placing { Pull }
 import ./puzzle { Puzzle }
+
+// How many passes in a row may gain nothing before `improve` gives up.
+const patience = 8
 
 // A node's edges to and from the nodes that aren't settled yet.
 type Tally { ins: Int, outs: Int, has_self_loop: Bool }
@@ -15,7 +19,16 @@ type Candidate { fate: Fate, score: F64, node: Size }
 pub fn choose_cuts(puzzle: Puzzle, links: Links) -> Draft {
   var draft = greedy_draft(puzzle, links)
   _ = draft.put_back_needless(puzzle, links)
-  draft
+  loop {
+    before = cost_of(puzzle, draft)
+    improve(puzzle, links, edit draft)
+    _ = draft.put_back_needless(puzzle, links)
+    if cost_of(puzzle, draft) >= before { return draft }
+  }
+}
+
+fn cost_of(puzzle: Puzzle, draft: Draft) -> Int {
+  draft.removed_items().sum(node => puzzle.items[node].weight)
 }
 
 // A node that nothing leaves goes to the back, and one that nothing enters goes to the front. When
@@ -71,4 +84,56 @@ fn offer(edit queue: Heap<Candidate>, puzzle: Puzzle, node: Size, tally: Tally) 
 
 fn is_better(a: Candidate, b: Candidate) -> Bool {
   (Int(a.fate), a.score, a.node) < (Int(b.fate), b.score, b.node)
+}
+
+// Moves one removed node at a time into its best place, and removes the neighbors that are then on
+// the wrong side of it, unless they weigh more. An even trade is taken too: when weights are equal,
+// that's the only way to reach a place where some node fits for free.
+fn improve(puzzle: Puzzle, links: Links, edit draft: Draft) {
+  var idle_passes = 0, pulls = List<Pull>()
+  while idle_passes < patience {
+    idle_passes += 1
+    for node in draft.removed_items() {
+      if links.has_self_loop(node) { continue }
+
+      pulls.clear()
+      add_pulls(edit pulls, puzzle, draft, links.outgoing.of(node), is_successor: true)
+      add_pulls(edit pulls, puzzle, draft, links.incoming.of(node), is_successor: false)
+      pulls.sort_by(pull => pull.rank)
+      pulls.dedup()  // However many edges lead to a neighbor, it's only removed once.
+
+      place = placing.best_place(draft.lineup, pulls)
+      if place.price > puzzle.items[node].weight { continue }
+      if place.price < puzzle.items[node].weight { idle_passes = 0 }
+
+      // The pulls hold the ranks from before the move, so this has to come first.
+      for pull in pulls {
+        if pull.is_against(draft.lineup.rank(place.anchor) + 1) {
+          draft.is_removed[pull.neighbor] = true
+        }
+      }
+
+      draft.lineup.move_after(node, place.anchor)
+      draft.is_removed[node] = false
+    }
+  }
+}
+
+fn add_pulls(
+  edit pulls: List<Pull>,
+  puzzle: Puzzle,
+  draft: Draft,
+  row: [Link],
+  is_successor: Bool,
+) {
+  for link in row {
+    if draft.is_removed[link.node] { continue }
+    price = placing.price_of(puzzle.items[link.node])
+    pulls.push(Pull {
+      neighbor: link.node,
+      rank: draft.lineup.rank(link.node),
+      is_successor,
+      price,
+    })
+  }
 }
