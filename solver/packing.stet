@@ -13,11 +13,8 @@ type Packer {
   search: Search,
 }
 
-// A cut, and how long the last loop that was found through it is.
-type Lead { length: Size, item: Size }
-
 // Packs loops until no other fits. Every loop passes through a cut, so only those are searched
-// from. Short loops go first, since they use up the least weight for what they add.
+// from. Cuts with short loops go first, since those use up the least weight for what they add.
 pub fn pack_loops(puzzle: Puzzle, links: Links, cuts: [Cut]) -> List<PackedLoop> {
   var packer = Packer {
     spare: puzzle.items.map(item => if item.is_protected { Int.max_value() } else { item.weight }),
@@ -26,19 +23,15 @@ pub fn pack_loops(puzzle: Puzzle, links: Links, cuts: [Cut]) -> List<PackedLoop>
     search: Search(puzzle.node_count),
   }
 
-  var leads =
-    Heap.of(cuts.map(cut => Lead { length: cut.restores.size, item: cut.index }), is_shorter)
   var packing = List<PackedLoop>()
-  while leads.pop(is_shorter) is some(lead) {
-    edges = packer.loop_through(puzzle, links, lead.item) else continue
-    leads.push(Lead { length: edges.size, item: lead.item }, is_shorter)
-    if edges.size <= lead.length { packing.push(packer.fill(puzzle, edges)) }
+  for cut in cuts.sorted_by(cut => cut.restores.size) {
+    while packer.loop_through(puzzle, links, cut.index) is some(edges) {
+      packing.push(packer.fill(puzzle, edges))
+    }
   }
 
   packing
 }
-
-fn is_shorter(a: Lead, b: Lead) -> Bool { (a.length, a.item) < (b.length, b.item) }
 
 // Returns a shortest loop through this item on which every item has weight to spare.
 fn Packer.loop_through(edit self, puzzle: Puzzle, links: Links, item: Size) -> Loop? {
