@@ -14,6 +14,8 @@ pub data Item { weight: Weight, is_protected: Bool }
 pub type Mode = edges | nodes
 
 pub data Puzzle { mode: Mode, node_count: Size, arcs: List<Arc>, items: List<Item> }
+  where items.size == if mode is :edges { arcs.size } else { node_count },
+    every arc in arcs { arc.from < node_count and arc.to < node_count }
 
 // The item that an edge goes with. A node is given the edges that leave it, since every loop
 // through it has one of those.

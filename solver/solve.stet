@@ -5,6 +5,7 @@ import ./node_order
 import ./packing { pack_loops }
 import ./puzzle { Cut, Loop, Plan, Puzzle }
 import ./search
+import ./verify
 
 pub type Refusal =
   | protected_loop(Loop)  // Every edge of this loop is protected.
@@ -28,9 +29,17 @@ Refusal is Shown {
 }
 
 pub fn solve(puzzle: Puzzle) -> Plan<Size> fails Refusal {
+  claim if succeeds { verify.are_right_cuts(puzzle, result.cuts, result.cost) }
+
   refuse_if_too_big(puzzle)
   refuse_if_stuck(puzzle)
+  plan = propose(puzzle)
+  if not verify.check_cuts(puzzle, plan) { panic("the solver's cuts break a rule") }
+  plan
+}
 
+// Nothing is proved about these steps, so they can be changed freely.
+fn propose(puzzle: Puzzle) -> Plan<Size> {
   links = Links(puzzle, _ => true)
   draft = match puzzle.mode {
     :edges => edge_order.choose_cuts(puzzle, links)
