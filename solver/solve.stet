@@ -1,4 +1,5 @@
 // Runs the solver's steps in turn.
+import ./bound
 import ./edge_order
 import ./links { Links, max_count }
 import ./node_order
@@ -30,11 +31,16 @@ Refusal is Shown {
 
 pub fn solve(puzzle: Puzzle) -> Plan<Size> fails Refusal {
   claim if succeeds { verify.are_right_cuts(puzzle, result.cuts, result.cost) }
+  claim if succeeds { bound.is_lower_bound(puzzle, result.lower_bound) }
 
   refuse_if_too_big(puzzle)
   refuse_if_stuck(puzzle)
   plan = propose(puzzle)
   if not verify.check_cuts(puzzle, plan) { panic("the solver's cuts break a rule") }
+  if not bound.check_packing(puzzle, plan.packing, plan.lower_bound) {
+    panic("the solver's packing doesn't fit")
+  }
+
   plan
 }
 
