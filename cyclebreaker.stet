@@ -2,6 +2,8 @@
 
 pub module
 
+import ./promises { removed_by }
+import ./transfer
 import ./solver/puzzle { Arc, Item, Puzzle }
 import ./solver/solve
 
@@ -23,8 +25,30 @@ pub data Node<N: Owned> { name: N, weight: Weight = 1, is_protected: Bool = fals
 
 // Chooses edges to remove. Each cut's `index` is a position in `edges`.
 pub fn cut_edges<N: Key + Copy + Owned>(edges: [Edge<N>]) -> Plan<N> fails Refusal {
+  claim if succeeds {
+    promises.is_edge_solution(edges, removed_by(result.cuts))
+      and (every cut in result.cuts {
+        promises.is_needed_edge(edges, removed_by(result.cuts), cut)
+      })
+      and promises.are_in_order(result.cuts)
+      and result.cost == promises.edge_cost(edges, removed_by(result.cuts))
+  }
+
+  claim if succeeds {
+    every other: List<Size> {
+      if promises.is_edge_solution(edges, other) {
+        result.lower_bound <= promises.edge_cost(edges, other)
+      }
+    }
+  }
+
+  claim if fails :protected_loop(steps) { promises.is_protected_loop(edges, steps) }
+  claim never fails :pinned_loop(_)
+
   names = names_in(edges)
-  with_names(solve.solve(edge_puzzle(edges, names)), names)
+  numbered = edge_puzzle(edges, names)
+  proof transfer.edge_terms_agree(edges, numbered)
+  with_names(solve.solve(numbered), names)
 }
 
 // Chooses nodes to remove. Each cut's `index` is a position in `nodes`, and the edges' weights play
@@ -47,6 +71,8 @@ pub fn nodes_of<N: Key + Copy + Owned>(edges: [Edge<N>]) -> List<Node<N>> {
 }
 
 fn edge_puzzle<N: Key + Copy + Owned>(edges: [Edge<N>], names: Set<N>) -> Puzzle {
+  claim transfer.stands_for_edges(edges, result)
+
   items = edges.map(edge => Item { weight: edge.weight, is_protected: edge.is_protected })
   Puzzle { mode: :edges, node_count: names.size, arcs: arcs_of(edges, names), items }
 }
@@ -91,6 +117,8 @@ fn names_in<N: Key + Copy + Owned>(edges: [Edge<N>]) -> Set<N> {
 
 // Numbers each node by its position in `names`.
 fn arcs_of<N: Key + Copy + Owned>(edges: [Edge<N>], names: Set<N>) -> List<Arc> {
+  claim transfer.join_alike(edges, result)
+
   edges.map(edge => Arc {
     from: names.position(edge.from) else panic("every node has a name"),
     to: names.position(edge.to) else panic("every node has a name"),

@@ -32,6 +32,8 @@ Refusal is Shown {
 pub fn solve(puzzle: Puzzle) -> Plan<Size> fails Refusal {
   claim if succeeds { verify.are_right_cuts(puzzle, result.cuts, result.cost) }
   claim if succeeds { bound.is_lower_bound(puzzle, result.lower_bound) }
+  claim if fails :protected_loop(steps) { puzzle.mode is :edges and verify.is_stuck(puzzle, steps) }
+  claim if fails :pinned_loop(steps) { puzzle.mode is :nodes and verify.is_stuck(puzzle, steps) }
 
   refuse_if_too_big(puzzle)
   refuse_if_stuck(puzzle)
@@ -66,12 +68,15 @@ fn propose(puzzle: Puzzle) -> Plan<Size> {
 
 // Fails if there's a loop on which nothing may be removed.
 pub fn refuse_if_stuck(puzzle: Puzzle) fails Refusal {
-  if search.any_loop(puzzle, edge => puzzle.items[puzzle.item_of(edge)].is_protected)
-      is some(found) {
-    match puzzle.mode {
-      :edges => fail :protected_loop(found)
-      :nodes => fail :pinned_loop(found)
-    }
+  claim if fails :protected_loop(steps) { puzzle.mode is :edges and verify.is_stuck(puzzle, steps) }
+  claim if fails :pinned_loop(steps) { puzzle.mode is :nodes and verify.is_stuck(puzzle, steps) }
+
+  found =
+    search.any_loop(puzzle, edge => puzzle.items[puzzle.item_of(edge)].is_protected) else return
+  if not verify.check_stuck(puzzle, found) { panic("the solver's reason for refusing is false") }
+  match puzzle.mode {
+    :edges => fail :protected_loop(found)
+    :nodes => fail :pinned_loop(found)
   }
 }
 

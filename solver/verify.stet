@@ -27,6 +27,12 @@ pub spec fn may_remove(puzzle: Puzzle, removed: [Size]) -> Bool {
   }
 }
 
+// Nothing on this loop may be removed.
+pub spec fn is_stuck(puzzle: Puzzle, steps: [Size]) -> Bool {
+  is_loop(puzzle, steps)
+    and (every step in steps { puzzle.items[puzzle.item_of(step)].is_protected })
+}
+
 pub spec fn weight_of(puzzle: Puzzle, removed: [Size]) -> Int {
   removed.sum(item => if item < puzzle.items.size { puzzle.items[item].weight } else { 0 })
 }
@@ -75,6 +81,12 @@ pub fn check_loop(puzzle: Puzzle, steps: [Size]) -> Bool {
   }
 
   puzzle.arcs[steps[steps.size - 1]].to == puzzle.arcs[steps[0]].from
+}
+
+pub fn check_stuck(puzzle: Puzzle, steps: [Size]) -> Bool {
+  claim result == is_stuck(puzzle, steps)
+
+  check_loop(puzzle, steps) and steps.all(step => puzzle.items[puzzle.item_of(step)].is_protected)
 }
 
 spec fn are_flags_for(puzzle: Puzzle, removed: [Size], flags: [Bool]) -> Bool {
