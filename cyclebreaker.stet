@@ -55,10 +55,34 @@ pub fn cut_edges<N: Key + Copy + Owned>(edges: [Edge<N>]) -> Plan<N> fails Refus
 // no part. A node takes its edges with it, so both ends of a protected edge stay.
 pub fn cut_nodes<N: Key + Copy + Owned>(nodes: [Node<N>], edges: [Edge<N>]) -> Plan<N>
     fails Refusal {
+  claim if succeeds {
+    promises.is_node_solution(nodes, edges, removed_by(result.cuts))
+      and (every cut in result.cuts {
+        promises.is_needed_node(nodes, edges, removed_by(result.cuts), cut)
+      })
+      and promises.are_in_order(result.cuts)
+      and result.cost == promises.node_cost(nodes, removed_by(result.cuts))
+  }
+
+  claim if succeeds {
+    every other: List<Size> {
+      if promises.is_node_solution(nodes, edges, other) {
+        result.lower_bound <= promises.node_cost(nodes, other)
+      }
+    }
+  }
+
+  claim if fails :protected_loop(steps) { promises.is_protected_loop(edges, steps) }
+  claim if fails :pinned_loop(steps) { promises.is_pinned_loop(nodes, edges, steps) }
+
   names = listed_names(nodes, edges)
-  plan = solve.solve(node_puzzle(nodes, edges, names)) catch :pinned_loop(found) {
+  numbered = node_puzzle(nodes, edges, names)
+  proof transfer.node_terms_agree(nodes, edges, numbered)
+  plan = solve.solve(numbered) catch :pinned_loop(found) {
     // A loop of protected edges is the plainer reason, so it's given whenever there is one.
-    solve.refuse_if_stuck(edge_puzzle(edges, names))
+    by_edge = edge_puzzle(edges, names)
+    proof transfer.edge_terms_agree(edges, by_edge)
+    solve.refuse_if_stuck(by_edge)
     fail :pinned_loop(found)
   }
 
@@ -78,9 +102,19 @@ fn edge_puzzle<N: Key + Copy + Owned>(edges: [Edge<N>], names: Set<N>) -> Puzzle
 }
 
 fn node_puzzle<N: Key + Copy + Owned>(nodes: [Node<N>], edges: [Edge<N>], names: Set<N>) -> Puzzle {
+  proved require transfer.are_names_of(nodes, names)
+  claim transfer.stands_for_nodes(nodes, edges, result)
+
   arcs = arcs_of(edges, names)
+  prove transfer.number_alike(nodes, edges, arcs)
   var items = nodes.map(node => Item { weight: node.weight, is_protected: node.is_protected })
   for index, edge in edges {
+    invariant items.size == nodes.size
+      and (every n, node in nodes {
+        items[n].weight == node.weight
+          and items[n].is_protected == promises.must_stay(node, edges[..index])
+      })
+
     if edge.is_protected {
       items[arcs[index].from].is_protected = true
       items[arcs[index].to].is_protected = true
@@ -92,8 +126,12 @@ fn node_puzzle<N: Key + Copy + Owned>(nodes: [Node<N>], edges: [Edge<N>], names:
 
 // A name that's repeated or missing is most likely a slip, and a guess would hide it.
 fn listed_names<N: Key + Copy + Owned>(nodes: [Node<N>], edges: [Edge<N>]) -> Set<N> fails Refusal {
+  claim if succeeds { transfer.are_names_of(nodes, result) }
+
   var names = Set<N>()
   for index, node in nodes {
+    invariant transfer.are_names_of(nodes[..index], names)
+
     if not names.add(node.name) { fail :duplicate_node(index) }
   }
 
@@ -118,6 +156,9 @@ fn names_in<N: Key + Copy + Owned>(edges: [Edge<N>]) -> Set<N> {
 // Numbers each node by its position in `names`.
 fn arcs_of<N: Key + Copy + Owned>(edges: [Edge<N>], names: Set<N>) -> List<Arc> {
   claim transfer.join_alike(edges, result)
+  claim every i, edge in edges {
+    names.position(edge.from) == result[i].from and names.position(edge.to) == result[i].to
+  }
 
   edges.map(edge => Arc {
     from: names.position(edge.from) else panic("every node has a name"),

@@ -1,5 +1,5 @@
 // Proves that what holds of the numbered graph holds of the caller's own.
-import ./cyclebreaker { Cut, Edge }
+import ./cyclebreaker { Cut, Edge, Node }
 import ./promises
 import ./solver/puzzle { Arc, Puzzle }
 import ./solver/verify
@@ -51,4 +51,65 @@ pub proof fn edge_terms_agree<N: Key + Owned>(edges: [Edge<N>], puzzle: Puzzle) 
   }
 
   loops_agree(edges, puzzle)
+}
+
+pub spec fn are_names_of<N: Key + Owned>(nodes: [Node<N>], names: Set<N>) -> Bool {
+  names.size == nodes.size and (every n, node in nodes { names.key_at(n) == node.name })
+}
+
+// Each node's number is its position in `nodes`.
+pub spec fn number_alike<N: Key + Owned>(nodes: [Node<N>], edges: [Edge<N>], arcs: [Arc]) -> Bool {
+  arcs.size == edges.size
+    and (every i, edge in edges {
+      every n, node in nodes {
+        (arcs[i].from == n) == (edge.from == node.name)
+          and (arcs[i].to == n) == (edge.to == node.name)
+      }
+    })
+}
+
+pub spec fn stands_for_nodes<N: Key + Owned>(
+  nodes: [Node<N>],
+  edges: [Edge<N>],
+  puzzle: Puzzle,
+) -> Bool {
+  puzzle.mode is :nodes
+    and puzzle.node_count == nodes.size
+    and join_alike(edges, puzzle.arcs)
+    and number_alike(nodes, edges, puzzle.arcs)
+    and (every n, node in nodes {
+      puzzle.items[n].weight == node.weight
+        and puzzle.items[n].is_protected == promises.must_stay(node, edges)
+    })
+}
+
+pub proof fn node_terms_agree<N: Key + Owned>(nodes: [Node<N>], edges: [Edge<N>], puzzle: Puzzle) {
+  require stands_for_nodes(nodes, edges, puzzle)
+  claim every steps: List<Size> {
+    if verify.is_stuck(puzzle, steps) { promises.is_pinned_loop(nodes, edges, steps) }
+  }
+
+  claim every removed: List<Size> {
+    promises.node_cost(nodes, removed) == verify.weight_of(puzzle, removed)
+  }
+
+  claim every removed: List<Size> {
+    promises.is_node_solution(nodes, edges, removed)
+      == (verify.may_remove(puzzle, removed) and verify.breaks_every_loop(puzzle, removed))
+  }
+
+  claim every removed: List<Size> {
+    every cut: Cut {
+      if verify.is_needed(puzzle, removed, cut) {
+        promises.is_needed_node(nodes, edges, removed, cut)
+      }
+    }
+  }
+
+  loops_agree(edges, puzzle)
+  prove every removed: List<Size> {
+    every i, edge in edges {
+      promises.removes_name(nodes, removed, edge.from) == verify.takes_out(puzzle, removed, i)
+    }
+  }
 }
