@@ -45,6 +45,14 @@ pub fn cut_edges<N: Key + Copy + Owned>(edges: [Edge<N>]) -> Plan<N> fails Refus
   claim if fails :protected_loop(steps) { promises.is_protected_loop(edges, steps) }
   claim never fails :pinned_loop(_)
 
+  // Nobody is refused who could have been helped, or loses anything from a graph without loops.
+  claim if fails :protected_loop(_) | :pinned_loop(_) {
+    every other: List<Size> { not promises.is_edge_solution(edges, other) }
+  }
+
+  claim if succeeds and promises.is_edge_solution(edges, []) { result.cuts.is_empty() }
+  claim if succeeds { result.lower_bound <= result.cost }
+
   names = names_in(edges)
   numbered = edge_puzzle(edges, names)
   proof transfer.edge_terms_agree(edges, numbered)
@@ -74,6 +82,14 @@ pub fn cut_nodes<N: Key + Copy + Owned>(nodes: [Node<N>], edges: [Edge<N>]) -> P
 
   claim if fails :protected_loop(steps) { promises.is_protected_loop(edges, steps) }
   claim if fails :pinned_loop(steps) { promises.is_pinned_loop(nodes, edges, steps) }
+
+  // Nobody is refused who could have been helped, or loses anything from a graph without loops.
+  claim if fails :protected_loop(_) | :pinned_loop(_) {
+    every other: List<Size> { not promises.is_node_solution(nodes, edges, other) }
+  }
+
+  claim if succeeds and promises.is_node_solution(nodes, edges, []) { result.cuts.is_empty() }
+  claim if succeeds { result.lower_bound <= result.cost }
 
   names = listed_names(nodes, edges)
   numbered = node_puzzle(nodes, edges, names)
