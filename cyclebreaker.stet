@@ -110,6 +110,15 @@ pub fn nodes_of<N: Key + Copy + Owned>(edges: [Edge<N>]) -> List<Node<N>> {
   names_in(edges).map(name => Node { name })
 }
 
+// Lists the nodes that a loop visits, with the first one again at the end. `edges` has to be the
+// list that the loop was found in.
+pub fn names_along<N: Key + Copy + Owned>(edges: [Edge<N>], steps: Loop) -> List<N> {
+  require every step in steps { step < edges.size }
+
+  first = steps.first() else return []
+  [edges[first].from] + steps.map(step => edges[step].to)
+}
+
 fn edge_puzzle<N: Key + Copy + Owned>(edges: [Edge<N>], names: Set<N>) -> Puzzle {
   claim transfer.stands_for_edges(edges, result)
 

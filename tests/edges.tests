@@ -1,4 +1,4 @@
-import cyclebreaker { Cut, Edge, Plan, cut_edges }
+import cyclebreaker { Cut, Edge, Plan, cut_edges, names_along }
 import ./helpers { edge, protected }
 import ./model { Sketch }
 
@@ -9,6 +9,8 @@ expect cut_indexes([edge("a", "a")]) == [0]
 expect cut_indexes([edge("a", "b", 5), edge("b", "a", 2)]) == [1]
 expect cut_indexes([edge("a", "b", 0), edge("b", "a", 1)]) == [0]
 expect cut_indexes([edge("a", "b", 5), protected("b", "a")]) == [0]
+expect names_along([edge("a", "b"), edge("b", "a")], [1, 0]) == ["b", "a", "b"]
+expect names_along([edge("a", "a")], []) == []
 
 test "a graph without loops is only sorted" {
   plan = cut_edges([edge("b", "c"), edge("a", "b"), edge("a", "c")])
