@@ -1,4 +1,5 @@
 // Orders the nodes so that little weight points backward, and no protected edge does.
+import ./agenda { Agenda }
 import ./draft { Draft }
 import ./lineup { Lineup }
 import ./links { Links, Link }
@@ -88,12 +89,11 @@ fn is_better(a: Candidate, b: Candidate) -> Bool {
 // Moves one node at a time to its best place, until no such move lightens what points backward.
 fn improve(puzzle: Puzzle, links: Links, edit lineup: Lineup) {
   // A node's best place can only change when one of its neighbors moves.
-  var waiting = Deque<Size>(), is_waiting = List.filled(puzzle.node_count, true)
-  for node in lineup.nodes() { waiting.push_back(node) }
+  var agenda = Agenda(puzzle.node_count)
+  for node in 0..puzzle.node_count { agenda.add(links, node) }
 
   var pulls = List<Pull>()
-  while waiting.pop_front() is some(node) {
-    is_waiting[node] = false
+  while agenda.next(links) is some(node) {
     pulls.clear()
     add_pulls(edit pulls, puzzle, lineup, links.outgoing.of(node), is_successor: true)
     add_pulls(edit pulls, puzzle, lineup, links.incoming.of(node), is_successor: false)
@@ -109,9 +109,7 @@ fn improve(puzzle: Puzzle, links: Links, edit lineup: Lineup) {
     if place.price >= price { continue }
 
     lineup.move_after(node, place.anchor)
-    for pull in pulls {
-      if not replace(edit is_waiting[pull.neighbor], true) { waiting.push_back(pull.neighbor) }
-    }
+    for pull in pulls { agenda.add(links, pull.neighbor) }
   }
 }
 

@@ -78,3 +78,5 @@ pub fn Rows.of(self, row: Size) -> [Link] { @links[@starts[row]..@starts[row + 1
 pub fn Links.has_self_loop(self, node: Size) -> Bool {
   @outgoing.of(node).any(link => link.node == node)
 }
+
+pub fn Links.degree(self, node: Size) -> Int { @outgoing.of(node).size + @incoming.of(node).size }

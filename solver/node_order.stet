@@ -1,11 +1,9 @@
 // Orders as heavy a set of nodes as it can with no edge pointing backward. The rest are removed.
+import ./agenda { Agenda }
 import ./draft { Draft }
 import ./links { Link, Links }
 import ./placing { Pull }
 import ./puzzle { Puzzle }
-
-// How many passes in a row may gain nothing before `improve` gives up.
-const patience = 8
 
 // A node's edges to and from the nodes that aren't settled yet.
 type Tally { ins: Int, outs: Int, has_self_loop: Bool }
@@ -87,34 +85,47 @@ fn is_better(a: Candidate, b: Candidate) -> Bool {
 }
 
 // Moves one removed node at a time into its best place, and removes the neighbors that are then on
-// the wrong side of it, unless they weigh more. An even trade is taken too: when weights are equal,
-// that's the only way to reach a place where some node fits for free.
+// the wrong side of it, if they weigh less. Each node is first offered an even trade too: when
+// weights are equal, that's the only way to reach a draft where some node can be put back for free.
 fn improve(puzzle: Puzzle, links: Links, edit draft: Draft) {
-  var idle_passes = 0, pulls = List<Pull>()
-  while idle_passes < patience {
-    idle_passes += 1
-    for node in draft.removed_items() {
-      if links.has_self_loop(node) { continue }
+  var agenda = Agenda(puzzle.node_count)
+  for node in draft.removed_items() {
+    trade(puzzle, links, edit draft, edit agenda, node, min_gain: 0)
+  }
 
-      pulls.clear()
-      add_pulls(edit pulls, puzzle, draft, links.outgoing.of(node), is_successor: true)
-      add_pulls(edit pulls, puzzle, draft, links.incoming.of(node), is_successor: false)
-      pulls.sort_by(pull => pull.rank)
-      pulls.dedup()  // However many edges lead to a neighbor, it's only removed once.
+  while agenda.next(links) is some(node) {
+    trade(puzzle, links, edit draft, edit agenda, node, min_gain: 1)
+  }
+}
 
-      place = placing.best_place(draft.lineup, pulls)
-      if place.price > puzzle.items[node].weight { continue }
-      if place.price < puzzle.items[node].weight { idle_passes = 0 }
+// Brings a removed node back if that gains enough, and lists the nodes that may now fit in turn.
+fn trade(
+  puzzle: Puzzle,
+  links: Links,
+  edit draft: Draft,
+  edit agenda: Agenda,
+  node: Size,
+  min_gain: Int,
+) {
+  if not draft.is_removed[node] or links.has_self_loop(node) { return }
 
-      // The pulls hold the ranks from before the move, so this has to come first.
-      for pull in pulls {
-        if pull.is_against(draft.lineup.rank(place.anchor) + 1) {
-          draft.is_removed[pull.neighbor] = true
-        }
-      }
+  var pulls = List<Pull>()
+  add_pulls(edit pulls, puzzle, draft, links.outgoing.of(node), is_successor: true)
+  add_pulls(edit pulls, puzzle, draft, links.incoming.of(node), is_successor: false)
+  pulls.sort_by(pull => pull.rank)
+  pulls.dedup()  // However many edges lead to a neighbor, it's only removed once.
 
-      draft.lineup.move_after(node, place.anchor)
-      draft.is_removed[node] = false
+  place = placing.best_place(draft.lineup, pulls)
+  if place.price > puzzle.items[node].weight - min_gain { return }
+
+  // The pulls hold the ranks from before the move, so this has to come first.
+  pulls.retain(pull => pull.is_against(draft.lineup.rank(place.anchor) + 1))
+  draft.lineup.move_after(node, place.anchor)
+  draft.is_removed[node] = false
+  for pull in pulls {
+    draft.is_removed[pull.neighbor] = true
+    for link in links.outgoing.of(pull.neighbor) + links.incoming.of(pull.neighbor) {
+      if draft.is_removed[link.node] { agenda.add(links, link.node) }
     }
   }
 }

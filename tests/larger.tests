@@ -52,6 +52,21 @@ test "a long ring loses only its lightest edge, or one node" {
   expect plan.lower_bound == 1 and cut_nodes(nodes_of(edges), edges).cost == 1
 }
 
+// Here each move only opens up the next, so going over all the nodes each time takes quadratic
+// time.
+test "a long chain of ever heavier nodes is solved exactly" {
+  nodes = List.filled_by(20_000, name => Node<Int> { name, weight: 1_000_000 + name })
+  edges = nodes[1..].flat_map(node => {
+    [
+      Edge<Int> { from: node.name, to: node.name - 1 },
+      Edge<Int> { from: node.name - 1, to: node.name },
+    ]
+  })
+
+  plan = cut_nodes(nodes, edges)
+  expect plan.cuts.size == 10_000 and plan.cost == plan.lower_bound
+}
+
 // The rules alone would let the cuts be heavy and the bound be 0.
 test "on small graphs, the costs and the bounds add up to within 3% of the true minimums" {
   var rng = random.new(7)
