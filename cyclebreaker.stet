@@ -23,8 +23,16 @@ pub data Edge<N: Owned> { from: N, to: N, weight: Weight = 1, is_protected: Bool
 
 pub data Node<N: Owned> { name: N, weight: Weight = 1, is_protected: Bool = false }
 
+// The most edges that a packing's loops may have between them, at 8 bytes each. A full packing can
+// grow with the square of the graph. One that stops early gives a lower bound that's still true but
+// further from the cost, and the cuts are the same.
+pub const default_packing_limit = 20_000_000
+
 // Chooses edges to remove. Each cut's `index` is a position in `edges`.
-pub fn cut_edges<N: Key + Copy + Owned>(edges: [Edge<N>]) -> Plan<N> fails Refusal {
+pub fn cut_edges<N: Key + Copy + Owned>(
+  edges: [Edge<N>],
+  packing_limit: Size = default_packing_limit,
+) -> Plan<N> fails Refusal {
   claim if succeeds {
     promises.is_edge_solution(edges, removed_by(result.cuts))
       and (every cut in result.cuts {
@@ -56,13 +64,18 @@ pub fn cut_edges<N: Key + Copy + Owned>(edges: [Edge<N>]) -> Plan<N> fails Refus
   names = names_in(edges)
   numbered = edge_puzzle(edges, names)
   proof transfer.edge_terms_agree(edges, numbered)
-  with_names(solve.solve(numbered), names)
+  plan = solve.solve(numbered, packing_limit)
+  prove plan.cuts.is_empty() or promises.is_loop(edges, plan.cuts[0].restores)
+  with_names(plan, names)
 }
 
 // Chooses nodes to remove. Each cut's `index` is a position in `nodes`, and the edges' weights play
 // no part. A node takes its edges with it, so both ends of a protected edge stay.
-pub fn cut_nodes<N: Key + Copy + Owned>(nodes: [Node<N>], edges: [Edge<N>]) -> Plan<N>
-    fails Refusal {
+pub fn cut_nodes<N: Key + Copy + Owned>(
+  nodes: [Node<N>],
+  edges: [Edge<N>],
+  packing_limit: Size = default_packing_limit,
+) -> Plan<N> fails Refusal {
   claim if succeeds {
     promises.is_node_solution(nodes, edges, removed_by(result.cuts))
       and (every cut in result.cuts {
@@ -94,7 +107,7 @@ pub fn cut_nodes<N: Key + Copy + Owned>(nodes: [Node<N>], edges: [Edge<N>]) -> P
   names = listed_names(nodes, edges)
   numbered = node_puzzle(nodes, edges, names)
   proof transfer.node_terms_agree(nodes, edges, numbered)
-  plan = solve.solve(numbered) catch :pinned_loop(found) {
+  plan = solve.solve(numbered, packing_limit) catch :pinned_loop(found) {
     // A loop of protected edges is the plainer reason, so it's given whenever there is one.
     by_edge = edge_puzzle(edges, names)
     proof transfer.edge_terms_agree(edges, by_edge)
@@ -102,6 +115,7 @@ pub fn cut_nodes<N: Key + Copy + Owned>(nodes: [Node<N>], edges: [Edge<N>]) -> P
     fail :pinned_loop(found)
   }
 
+  prove plan.cuts.is_empty() or promises.is_loop(edges, plan.cuts[0].restores)
   with_names(plan, names)
 }
 

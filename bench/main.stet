@@ -67,5 +67,6 @@ fn main() {
   run("ring", ring(1_000_000))
   run("chain", two_way(500_000, node => node - 1))
   run("star", two_way(500_000, _ => 0))
+  run("wheel", ring(50_000) + two_way(50_000, _ => 0))
   run("large tangle", tangle(100_000, 300_000, 100))
 }

@@ -13,9 +13,10 @@ type Packer {
   search: Search,
 }
 
-// Packs loops until no other fits. Every loop passes through a cut, so only those are searched
-// from. Cuts with short loops go first, since those use up the least weight for what they add.
-pub fn pack_loops(puzzle: Puzzle, links: Links, cuts: [Cut]) -> List<PackedLoop> {
+// Packs loops until no other fits, or the next would bring their total length over `limit`. Every
+// loop passes through a cut, so only those are searched from. Cuts with short loops go first, since
+// those use up the least weight for what they add.
+pub fn pack_loops(puzzle: Puzzle, links: Links, cuts: [Cut], limit: Size) -> List<PackedLoop> {
   var packer = Packer {
     spare: puzzle.items.map(item => if item.is_protected { Int.max_value() } else { item.weight }),
     regions: links.components.map(component => Int(component)),
@@ -23,9 +24,11 @@ pub fn pack_loops(puzzle: Puzzle, links: Links, cuts: [Cut]) -> List<PackedLoop>
     search: Search(puzzle.node_count),
   }
 
-  var packing = List<PackedLoop>()
+  var packing = List<PackedLoop>(), total_length = 0
   for cut in cuts.sorted_by(cut => cut.restores.size) {
     while packer.loop_through(puzzle, links, cut.index) is some(edges) {
+      total_length += edges.size
+      if total_length > limit { return packing }
       packing.push(packer.fill(puzzle, edges))
     }
   }

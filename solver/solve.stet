@@ -29,7 +29,7 @@ Refusal is Shown {
   }
 }
 
-pub fn solve(puzzle: Puzzle) -> Plan<Size> fails Refusal {
+pub fn solve(puzzle: Puzzle, packing_limit: Size) -> Plan<Size> fails Refusal {
   claim if succeeds { verify.are_right_cuts(puzzle, result.cuts, result.cost) }
   claim if succeeds { bound.is_lower_bound(puzzle, result.lower_bound) }
   claim if fails :protected_loop(steps) { puzzle.mode is :edges and verify.is_stuck(puzzle, steps) }
@@ -37,7 +37,7 @@ pub fn solve(puzzle: Puzzle) -> Plan<Size> fails Refusal {
 
   refuse_if_too_big(puzzle)
   refuse_if_stuck(puzzle)
-  plan = propose(puzzle)
+  plan = propose(puzzle, packing_limit)
   if not verify.check_cuts(puzzle, plan) { panic("the solver's cuts break a rule") }
   if not bound.check_packing(puzzle, plan.packing, plan.lower_bound) {
     panic("the solver's packing doesn't fit")
@@ -47,7 +47,7 @@ pub fn solve(puzzle: Puzzle) -> Plan<Size> fails Refusal {
 }
 
 // Nothing is proved about these steps, so they can be changed freely.
-fn propose(puzzle: Puzzle) -> Plan<Size> {
+fn propose(puzzle: Puzzle, packing_limit: Size) -> Plan<Size> {
   links = Links(puzzle, _ => true)
   draft = match puzzle.mode {
     :edges => edge_order.choose_cuts(puzzle, links)
@@ -55,7 +55,7 @@ fn propose(puzzle: Puzzle) -> Plan<Size> {
   }
 
   cuts = draft.removed_items().map(index => Cut { index, restores: draft.reasons[index] })
-  packing = pack_loops(puzzle, links, cuts)
+  packing = pack_loops(puzzle, links, cuts, packing_limit)
 
   // The lineup is only right within each component, since the links leave out the other edges.
   var order = draft.lineup.nodes().sorted_by(node => -Int(links.components[node]))

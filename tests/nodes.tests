@@ -9,6 +9,7 @@ fn bow_tie() -> List<Edge<Text>> {
 
 expect nodes_of(bow_tie()) == [node("a"), node("hub"), node("b")]
 expect cut_nodes<Text>([], []).cuts == []
+expect cut_nodes(nodes_of(bow_tie()), bow_tie(), packing_limit: 0).lower_bound == 0
 
 test "one node can break several loops" {
   plan = cut_nodes(nodes_of(bow_tie()), bow_tie())
