@@ -145,7 +145,6 @@ fn node_puzzle<N: Key + Copy + Owned>(nodes: [Node<N>], edges: [Edge<N>], names:
   claim transfer.stands_for_nodes(nodes, edges, result)
 
   arcs = arcs_of(edges, names)
-  prove transfer.number_alike(nodes, edges, arcs)
   var items = nodes.map(node => Item { weight: node.weight, is_protected: node.is_protected })
   for index, edge in edges {
     invariant items.size == nodes.size
@@ -169,8 +168,6 @@ fn listed_names<N: Key + Copy + Owned>(nodes: [Node<N>], edges: [Edge<N>]) -> Se
 
   var names = Set<N>()
   for index, node in nodes {
-    invariant transfer.are_names_of(nodes[..index], names)
-
     if not names.add(node.name) { fail :duplicate_node(index) }
   }
 

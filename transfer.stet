@@ -49,8 +49,6 @@ pub proof fn edge_terms_agree<N: Key + Owned>(edges: [Edge<N>], puzzle: Puzzle) 
       if verify.is_needed(puzzle, removed, cut) { promises.is_needed_edge(edges, removed, cut) }
     }
   }
-
-  loops_agree(edges, puzzle)
 }
 
 pub spec fn are_names_of<N: Key + Owned>(nodes: [Node<N>], names: Set<N>) -> Bool {

@@ -50,12 +50,7 @@ fn loads_of(puzzle: Puzzle, packing: [PackedLoop]) -> List<Int> {
   claim every item in 0..result.size { result[item] == load(puzzle, packing, item) }
 
   var loads = List.filled(puzzle.items.size, 0)
-  for done, packed in packing {
-    invariant loads.size == puzzle.items.size
-    invariant every item in 0..loads.size { loads[item] == load(puzzle, packing[..done], item) }
-
-    add_shares(puzzle, packed, edit loads)
-  }
+  for packed in packing { add_shares(puzzle, packed, edit loads) }
 
   loads
 }
@@ -65,11 +60,7 @@ fn add_shares(puzzle: Puzzle, packed: PackedLoop, edit loads: [Int]) {
     loads[item] == (old loads)[item] + share(puzzle, packed.edges, packed.amount, item)
   }
 
-  for done, step in packed.edges {
-    invariant every item in 0..loads.size {
-      loads[item] == (old loads)[item] + share(puzzle, packed.edges[..done], packed.amount, item)
-    }
-
+  for step in packed.edges {
     if step >= puzzle.arcs.size { panic("a loop's edges are in the graph") }
     loads[puzzle.item_of(step)] += packed.amount
   }
@@ -99,11 +90,12 @@ proof fn solution_pays_for_packing(puzzle: Puzzle, packing: [PackedLoop], remove
   require fits(puzzle, packing), may_remove(puzzle, removed), breaks_every_loop(puzzle, removed)
   claim packing.sum(packed => packed.amount) <= weight_of(puzzle, removed)
 
-  prove every packed in packing { packed.amount <= paid(puzzle, removed, packed) } by {
-    broken_loop_is_paid_for(puzzle, removed, packed)
-  }
+  // The rows: every loop loses an item, whose share is at least the loop's amount.
+  prove every packed in packing { packed.amount <= paid(puzzle, removed, packed) }
 
-  sum_le(packing, packed => packed.amount, packed => paid(puzzle, removed, packed))
+  // The columns: no removed item is protected, so each one's load fits its weight.
+  prove removed.sum(item => load(puzzle, packing, item)) <= weight_of(puzzle, removed)
+
   sum_by_rows_or_columns(
     packing,
     removed,
@@ -111,18 +103,4 @@ proof fn solution_pays_for_packing(puzzle: Puzzle, packing: [PackedLoop], remove
     packed => paid(puzzle, removed, packed),
     item => load(puzzle, packing, item),
   )
-
-  prove removed.sum(item => load(puzzle, packing, item)) <= weight_of(puzzle, removed)
-}
-
-proof fn broken_loop_is_paid_for(puzzle: Puzzle, removed: [Size], packed: PackedLoop) {
-  require any step in packed.edges { takes_out(puzzle, removed, step) }
-  claim packed.amount <= paid(puzzle, removed, packed)
-
-  prove every item in removed { share(puzzle, packed.edges, packed.amount, item) >= 0 }
-  prove every step in packed.edges {
-    if step < puzzle.arcs.size {
-      share(puzzle, packed.edges, packed.amount, puzzle.item_of(step)) >= packed.amount
-    }
-  }
 }

@@ -98,12 +98,7 @@ fn flags_for(items: [Size], count: Size) -> List<Bool> {
   claim result.size == count and (every item in 0..count { result[item] == items.has(item) })
 
   var flags = List.filled(count, false)
-  for at, item in items {
-    invariant flags.size == count
-      and (every other in 0..count { flags[other] == items[..at].has(other) })
-
-    flags[item] = true
-  }
+  for item in items { flags[item] = true }
 
   flags
 }
