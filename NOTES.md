@@ -13,3 +13,12 @@
 4. I'm refused over a loop only if that loop is real and nothing on it may be removed.
 5. No way of breaking the loops costs less than the lower bound.
 6. The cost that I'm told is the weight of what is removed.
+
+## Other rules
+- The same input always gives the same plan.
+- Self-loops and parallel edges are allowed. Each parallel edge is cut or kept by itself.
+- Something that weighs 0 is still only cut if it has to be.
+- The weight of anything protected is ignored.
+- If there's a loop of protected edges, `cut_nodes` gives that as its reason, even if there's also a
+  loop of nodes that have to stay.
+- A cut's loop repeats no node, and is short but not always the shortest.
