@@ -51,7 +51,15 @@ pub fn cut_edges<N: Key + Copy + Owned>(
   }
 
   claim if fails :protected_loop(steps) { promises.is_protected_loop(edges, steps) }
-  claim never fails :pinned_loop(_)
+  claim if fails :too_heavy { promises.are_edges_too_heavy(edges) }
+  claim if fails :too_large {
+    promises.is_too_many(edges.size) or promises.has_too_many_ends(edges)
+  }
+
+  claim never fails :pinned_loop(_) | :duplicate_node(_) | :unknown_node(_)
+  claim if succeeds {
+    not promises.are_edges_too_heavy(edges) and not promises.is_too_many(edges.size)
+  }
 
   // Nobody is refused who could have been helped, or loses anything from a graph without loops.
   claim if fails :protected_loop(_) | :pinned_loop(_) {
@@ -95,6 +103,18 @@ pub fn cut_nodes<N: Key + Copy + Owned>(
 
   claim if fails :protected_loop(steps) { promises.is_protected_loop(edges, steps) }
   claim if fails :pinned_loop(steps) { promises.is_pinned_loop(nodes, edges, steps) }
+  claim if fails :duplicate_node(index) { promises.is_duplicate(nodes, index) }
+  claim if fails :unknown_node(index) {
+    index < edges.size and promises.has_unknown_end(nodes, edges[index])
+  }
+
+  claim if fails :too_heavy { promises.are_nodes_too_heavy(nodes, edges) }
+  claim if fails :too_large { promises.is_too_many(max(nodes.size, edges.size)) }
+  claim if succeeds {
+    promises.are_well_listed(nodes, edges)
+      and not promises.are_nodes_too_heavy(nodes, edges)
+      and not promises.is_too_many(max(nodes.size, edges.size))
+  }
 
   // Nobody is refused who could have been helped, or loses anything from a graph without loops.
   claim if fails :protected_loop(_) | :pinned_loop(_) {
@@ -134,7 +154,7 @@ pub fn names_along<N: Key + Copy + Owned>(edges: [Edge<N>], steps: Loop) -> List
 }
 
 fn edge_puzzle<N: Key + Copy + Owned>(edges: [Edge<N>], names: Set<N>) -> Puzzle {
-  claim transfer.stands_for_edges(edges, result)
+  claim transfer.stands_for_edges(edges, result) and result.node_count == names.size
 
   items = edges.map(edge => Item { weight: edge.weight, is_protected: edge.is_protected })
   Puzzle { mode: :edges, node_count: names.size, arcs: arcs_of(edges, names), items }
@@ -164,7 +184,14 @@ fn node_puzzle<N: Key + Copy + Owned>(nodes: [Node<N>], edges: [Edge<N>], names:
 
 // A name that's repeated or missing is most likely a slip, and a guess would hide it.
 fn listed_names<N: Key + Copy + Owned>(nodes: [Node<N>], edges: [Edge<N>]) -> Set<N> fails Refusal {
-  claim if succeeds { transfer.are_names_of(nodes, result) }
+  claim if succeeds {
+    transfer.are_names_of(nodes, result) and promises.are_well_listed(nodes, edges)
+  }
+
+  claim if fails :duplicate_node(index) { promises.is_duplicate(nodes, index) }
+  claim if fails :unknown_node(index) {
+    index < edges.size and promises.has_unknown_end(nodes, edges[index])
+  }
 
   var names = Set<N>()
   for index, node in nodes {
@@ -180,6 +207,8 @@ fn listed_names<N: Key + Copy + Owned>(nodes: [Node<N>], edges: [Edge<N>]) -> Se
 
 // The nodes that the edges mention, in order of first mention.
 fn names_in<N: Key + Copy + Owned>(edges: [Edge<N>]) -> Set<N> {
+  claim promises.lists_each_end(edges, result.keys())
+
   var names = Set<N>()
   for edge in edges {
     names.add(edge.from)

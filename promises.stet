@@ -100,3 +100,53 @@ pub spec fn is_needed_node<N: Key + Owned>(
 pub spec fn node_cost<N: Key + Owned>(nodes: [Node<N>], removed: [Size]) -> Int {
   removed.sum(index => if index < nodes.size { nodes[index].weight } else { 0 })
 }
+
+// The limit that README.md gives. The solver has its own constant, so a change to that is noticed.
+pub spec fn is_too_many(count: Int) -> Bool { count > 1 << 30 }
+
+pub spec fn is_mentioned<N: Key + Owned>(edges: [Edge<N>], name: N) -> Bool {
+  any edge in edges { edge.from == name or edge.to == name }
+}
+
+// `names` has each node that the edges mention once, and nothing else.
+pub spec fn lists_each_end<N: Key + Owned>(edges: [Edge<N>], names: [N]) -> Bool {
+  has_no_repeat(names)
+    and (every name in names { is_mentioned(edges, name) })
+    and (every edge in edges { names.has(edge.from) and names.has(edge.to) })
+}
+
+pub spec fn has_no_repeat<N: Key + Owned>(names: [N]) -> Bool {
+  every later in 0..names.size {
+    every earlier in 0..later { names[earlier] != names[later] }
+  }
+}
+
+pub spec fn has_too_many_ends<N: Key + Owned>(edges: [Edge<N>]) -> Bool {
+  any names: List<N> { lists_each_end(edges, names) and is_too_many(names.size) }
+}
+
+pub spec fn are_edges_too_heavy<N: Key + Owned>(edges: [Edge<N>]) -> Bool {
+  edges.sum(edge => if edge.is_protected { 0 } else { edge.weight }) > Int.max_value()
+}
+
+pub spec fn are_nodes_too_heavy<N: Key + Owned>(nodes: [Node<N>], edges: [Edge<N>]) -> Bool {
+  nodes.sum(node => if must_stay(node, edges) { 0 } else { node.weight }) > Int.max_value()
+}
+
+// The node at `index` has the name of an earlier one.
+pub spec fn is_duplicate<N: Key + Owned>(nodes: [Node<N>], index: Int) -> Bool {
+  0 <= index < nodes.size and (any earlier in 0..index { nodes[earlier].name == nodes[index].name })
+}
+
+pub spec fn is_listed<N: Key + Owned>(nodes: [Node<N>], name: N) -> Bool {
+  any node in nodes { node.name == name }
+}
+
+pub spec fn has_unknown_end<N: Key + Owned>(nodes: [Node<N>], edge: Edge<N>) -> Bool {
+  not is_listed(nodes, edge.from) or not is_listed(nodes, edge.to)
+}
+
+pub spec fn are_well_listed<N: Key + Owned>(nodes: [Node<N>], edges: [Edge<N>]) -> Bool {
+  (every index in 0..nodes.size { not is_duplicate(nodes, index) })
+    and (every edge in edges { not has_unknown_end(nodes, edge) })
+}

@@ -2,6 +2,7 @@
 import ./cyclebreaker { Cut, Edge, Node }
 import ./promises
 import ./solver/puzzle { Arc, Puzzle }
+import ./solver/solve
 import ./solver/verify
 
 // One arc leads to another exactly when their edges do.
@@ -31,6 +32,7 @@ proof fn loops_agree<N: Key + Owned>(edges: [Edge<N>], puzzle: Puzzle) {
 
 pub proof fn edge_terms_agree<N: Key + Owned>(edges: [Edge<N>], puzzle: Puzzle) {
   require stands_for_edges(edges, puzzle)
+  claim promises.are_edges_too_heavy(edges) == (solve.total_stake(puzzle) > Int.max_value())
   claim every steps: List<Size> {
     promises.is_protected_loop(edges, steps) == verify.is_stuck(puzzle, steps)
   }
@@ -83,6 +85,7 @@ pub spec fn stands_for_nodes<N: Key + Owned>(
 
 pub proof fn node_terms_agree<N: Key + Owned>(nodes: [Node<N>], edges: [Edge<N>], puzzle: Puzzle) {
   require stands_for_nodes(nodes, edges, puzzle)
+  claim promises.are_nodes_too_heavy(nodes, edges) == (solve.total_stake(puzzle) > Int.max_value())
   claim every steps: List<Size> {
     if verify.is_stuck(puzzle, steps) { promises.is_pinned_loop(nodes, edges, steps) }
   }

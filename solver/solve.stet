@@ -34,6 +34,9 @@ pub fn solve(puzzle: Puzzle, packing_limit: Size) -> Plan<Size> fails Refusal {
   claim if succeeds { bound.is_lower_bound(puzzle, result.lower_bound) }
   claim if fails :protected_loop(steps) { puzzle.mode is :edges and verify.is_stuck(puzzle, steps) }
   claim if fails :pinned_loop(steps) { puzzle.mode is :nodes and verify.is_stuck(puzzle, steps) }
+  claim (fails :too_large) == is_too_large(puzzle)
+  claim (fails :too_heavy) == (not is_too_large(puzzle) and total_stake(puzzle) > Int.max_value())
+  claim never fails :duplicate_node(_) | :unknown_node(_)
 
   refuse_if_too_big(puzzle)
   refuse_if_stuck(puzzle)
@@ -80,8 +83,19 @@ pub fn refuse_if_stuck(puzzle: Puzzle) fails Refusal {
   }
 }
 
+pub spec fn is_too_large(puzzle: Puzzle) -> Bool {
+  puzzle.node_count > max_count or puzzle.arcs.size > max_count
+}
+
+pub spec fn total_stake(puzzle: Puzzle) -> Int {
+  puzzle.items.sum(item => if item.is_protected { 0 } else { item.weight })
+}
+
 // After this, no sum of stakes can overflow.
 fn refuse_if_too_big(puzzle: Puzzle) fails Refusal {
+  claim (fails :too_large) == is_too_large(puzzle)
+  claim (fails :too_heavy) == (not is_too_large(puzzle) and total_stake(puzzle) > Int.max_value())
+
   if puzzle.node_count > max_count or puzzle.arcs.size > max_count { fail :too_large }
 
   var total = 0
