@@ -40,6 +40,7 @@ pub fn cut_edges<N: Key + Copy + Owned>(
       })
       and promises.are_in_order(result.cuts)
       and result.cost == promises.edge_cost(edges, removed_by(result.cuts))
+      and promises.is_edge_order(edges, removed_by(result.cuts), result.order)
   }
 
   claim if succeeds {
@@ -74,7 +75,17 @@ pub fn cut_edges<N: Key + Copy + Owned>(
   proof transfer.edge_terms_agree(edges, numbered)
   plan = solve.solve(numbered, packing_limit)
   prove plan.cuts.is_empty() or promises.is_loop(edges, plan.cuts[0].restores)
-  with_names(plan, names)
+  spec order = plan.order
+  named = with_names(plan, names)
+  proof transfer.edge_orders_agree(
+    edges,
+    names.keys(),
+    numbered,
+    removed_by(named.cuts),
+    order,
+    named.order,
+  )
+  named
 }
 
 // Chooses nodes to remove. Each cut's `index` is a position in `nodes`, and the edges' weights play
@@ -91,6 +102,7 @@ pub fn cut_nodes<N: Key + Copy + Owned>(
       })
       and promises.are_in_order(result.cuts)
       and result.cost == promises.node_cost(nodes, removed_by(result.cuts))
+      and promises.is_node_order(nodes, edges, removed_by(result.cuts), result.order)
   }
 
   claim if succeeds {
@@ -154,7 +166,8 @@ pub fn names_along<N: Key + Copy + Owned>(edges: [Edge<N>], steps: Loop) -> List
 }
 
 fn edge_puzzle<N: Key + Copy + Owned>(edges: [Edge<N>], names: Set<N>) -> Puzzle {
-  claim transfer.stands_for_edges(edges, result) and result.node_count == names.size
+  claim transfer.stands_for_edges(edges, result)
+  claim transfer.is_numbered_by(edges, names.keys(), result)
 
   items = edges.map(edge => Item { weight: edge.weight, is_protected: edge.is_protected })
   Puzzle { mode: :edges, node_count: names.size, arcs: arcs_of(edges, names), items }

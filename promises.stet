@@ -150,3 +150,30 @@ pub spec fn are_well_listed<N: Key + Owned>(nodes: [Node<N>], edges: [Edge<N>]) 
   (every index in 0..nodes.size { not is_duplicate(nodes, index) })
     and (every edge in edges { not has_unknown_end(nodes, edge) })
 }
+
+pub spec fn points_forward<N: Key + Owned>(edge: Edge<N>, order: [N]) -> Bool {
+  any later in 0..order.size {
+    any earlier in 0..later { order[earlier] == edge.from and order[later] == edge.to }
+  }
+}
+
+// Every node is listed once, and the edges that remain are exactly those that point forward.
+pub spec fn is_edge_order<N: Key + Owned>(edges: [Edge<N>], removed: [Size], order: [N]) -> Bool {
+  lists_each_end(edges, order)
+    and (every index, edge in edges { points_forward(edge, order) == not removed.has(index) })
+}
+
+// Just the nodes that remain are listed, once each, and every edge between them points forward.
+pub spec fn is_node_order<N: Key + Owned>(
+  nodes: [Node<N>],
+  edges: [Edge<N>],
+  removed: [Size],
+  order: [N],
+) -> Bool {
+  has_no_repeat(order)
+    and (every name in order { is_listed(nodes, name) })
+    and (every index, node in nodes { order.has(node.name) == not removed.has(index) })
+    and (every edge in edges {
+      if order.has(edge.from) and order.has(edge.to) { points_forward(edge, order) }
+    })
+}

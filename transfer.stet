@@ -53,6 +53,45 @@ pub proof fn edge_terms_agree<N: Key + Owned>(edges: [Edge<N>], puzzle: Puzzle) 
   }
 }
 
+// Each end of an edge has the number of its position in `names`.
+pub spec fn is_numbered_by<N: Key + Owned>(edges: [Edge<N>], names: [N], puzzle: Puzzle) -> Bool {
+  puzzle.node_count == names.size
+    and puzzle.arcs.size == edges.size
+    and (every i, edge in edges {
+      names[puzzle.arcs[i].from] == edge.from and names[puzzle.arcs[i].to] == edge.to
+    })
+}
+
+// `named` is `order` with each number replaced by its name.
+pub spec fn is_naming_of<N: Key + Owned>(named: [N], order: [Size], names: [N]) -> Bool {
+  named.size == order.size
+    and (every at, node in order { node < names.size and named[at] == names[node] })
+}
+
+pub proof fn edge_orders_agree<N: Key + Owned>(
+  edges: [Edge<N>],
+  names: [N],
+  puzzle: Puzzle,
+  removed: [Size],
+  order: [Size],
+  named: [N],
+) {
+  require promises.lists_each_end(edges, names), is_numbered_by(edges, names, puzzle)
+  require puzzle.mode is :edges, verify.is_right_order(puzzle, removed, order)
+  require is_naming_of(named, order, names)
+  claim promises.is_edge_order(edges, removed, named)
+
+  prove promises.has_no_repeat(named)
+  prove every name in named { promises.is_mentioned(edges, name) }
+  prove every arc in puzzle.arcs { order.has(arc.from) and order.has(arc.to) }
+  prove every edge in edges { named.has(edge.from) and named.has(edge.to) }
+  prove every i, edge in edges {
+    if promises.points_forward(edge, named) { not removed.has(i) }
+  }
+
+  prove every i, edge in edges { promises.points_forward(edge, named) or removed.has(i) }
+}
+
 pub spec fn are_names_of<N: Key + Owned>(nodes: [Node<N>], names: Set<N>) -> Bool {
   names.size == nodes.size and (every n, node in nodes { names.key_at(n) == node.name })
 }

@@ -31,6 +31,10 @@ Refusal is Shown {
 
 pub fn solve(puzzle: Puzzle, packing_limit: Size) -> Plan<Size> fails Refusal {
   claim if succeeds { verify.are_right_cuts(puzzle, result.cuts, result.cost) }
+  claim if succeeds {
+    verify.is_right_order(puzzle, verify.indexes(result.cuts), result.order)
+  }
+
   claim if succeeds { bound.is_lower_bound(puzzle, result.lower_bound) }
   claim if fails :protected_loop(steps) { puzzle.mode is :edges and verify.is_stuck(puzzle, steps) }
   claim if fails :pinned_loop(steps) { puzzle.mode is :nodes and verify.is_stuck(puzzle, steps) }
@@ -41,7 +45,7 @@ pub fn solve(puzzle: Puzzle, packing_limit: Size) -> Plan<Size> fails Refusal {
   refuse_if_too_big(puzzle)
   refuse_if_stuck(puzzle)
   plan = propose(puzzle, packing_limit)
-  if not verify.check_cuts(puzzle, plan) { panic("the solver's cuts break a rule") }
+  if not verify.check_cuts(puzzle, plan) { panic("the solver's cuts or order break a rule") }
   if not bound.check_packing(puzzle, plan.packing, plan.lower_bound) {
     panic("the solver's packing doesn't fit")
   }

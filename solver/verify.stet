@@ -54,8 +54,32 @@ pub spec fn are_right_cuts(puzzle: Puzzle, cuts: [Cut], cost: Int) -> Bool {
     and cost == weight_of(puzzle, indexes(cuts))
 }
 
+pub spec fn remains(puzzle: Puzzle, removed: [Size], node: Size) -> Bool {
+  puzzle.mode is :edges or not removed.has(node)
+}
+
+// Each node that remains is listed once, and an edge between two of them points forward unless it's
+// removed.
+pub spec fn is_right_order(puzzle: Puzzle, removed: [Size], order: [Size]) -> Bool {
+  (every node in order { node < puzzle.node_count })
+    and (every later in 0..order.size {
+      every earlier in 0..later { order[earlier] != order[later] }
+    })
+    and (every node in 0..puzzle.node_count { order.has(node) == remains(puzzle, removed, node) })
+    and (every edge, arc in puzzle.arcs {
+      every from in 0..order.size {
+        every to in 0..order.size {
+          if order[from] == arc.from and order[to] == arc.to {
+            (from < to) == not takes_out(puzzle, removed, edge)
+          }
+        }
+      }
+    })
+}
+
 pub fn check_cuts(puzzle: Puzzle, plan: Plan<Size>) -> Bool {
   claim if result { are_right_cuts(puzzle, plan.cuts, plan.cost) }
+  claim if result { is_right_order(puzzle, indexes(plan.cuts), plan.order) }
 
   removed = plan.cuts.map(cut => cut.index)
   if not removed.all(item => item < puzzle.items.size and not puzzle.items[item].is_protected) {
@@ -119,20 +143,46 @@ spec fn rises_along_what_is_left(puzzle: Puzzle, removed: [Size], ranks: [Int]) 
     })
 }
 
-// Whether every edge that's left points forward in `order`. A node that's missing counts as last.
 fn check_order(puzzle: Puzzle, removed: [Size], is_removed: [Bool], order: [Size]) -> Bool {
   proved require are_flags_for(puzzle, removed, is_removed)
-  claim if result { breaks_every_loop(puzzle, removed) }
+  claim if result {
+    is_right_order(puzzle, removed, order) and breaks_every_loop(puzzle, removed)
+  }
 
-  var ranks = List.filled(puzzle.node_count, Int(order.size))
-  for rank, node in order { ranks[node] = rank }
+  ranks = ranks_in(order, puzzle.node_count) else return false
+  for node, rank in ranks {
+    is_gone = puzzle.mode is :nodes and is_removed[node]
+    if is_gone != (rank == order.size) { return false }
+  }
 
+  // A removed node ranks last, so the edges that go with it point backward too.
   for edge, arc in puzzle.arcs {
-    if not is_removed[puzzle.item_of(edge)] and ranks[arc.from] >= ranks[arc.to] { return false }
+    if is_removed[puzzle.item_of(edge)] != (ranks[arc.from] >= ranks[arc.to]) { return false }
   }
 
   prove breaks_every_loop(puzzle, removed) by { rising_leaves_no_loop(puzzle, removed, ranks) }
   true
+}
+
+spec fn are_ranks_in(order: [Size], ranks: [Int]) -> Bool {
+  (every rank, node in order { node < ranks.size and ranks[node] == rank })
+    and (every node, rank in ranks {
+      rank == order.size or (0 <= rank < order.size and order[rank] == node)
+    })
+}
+
+// Each node's position in `order`, or `order.size` if it's missing. Returns none if a node is
+// repeated or doesn't exist.
+fn ranks_in(order: [Size], node_count: Size) -> List<Int>? {
+  claim if result is some(found) { found.size == node_count and are_ranks_in(order, found) }
+
+  var ranks = List.filled(node_count, Int(order.size))
+  for rank, node in order {
+    if node >= node_count or ranks[node] != order.size { return none }
+    ranks[node] = rank
+  }
+
+  ranks
 }
 
 // Ranks can't rise all the way round a loop.

@@ -34,3 +34,24 @@ test "a wrong cost and a protected cut are caught" {
   puzzle.items[0].is_protected = true
   expect not check_cuts(puzzle, plan)
 }
+
+test "an order that leaves out a node, repeats one or invents one is caught" {
+  // Node 3 has no edges, and nothing that's left leaves node 0.
+  puzzle = Puzzle { ..two_loops(), node_count: 4 }
+  expect check_cuts(puzzle, plan_of([(0, [0, 1])], [1, 2, 0, 3]))
+  order: List<Size> = each([1, 2, 0], [1, 2, 3], [1, 1, 2, 0, 3], [3, 1, 2, 0, 3], [1, 2, 0, 3, 4])
+  expect not check_cuts(puzzle, plan_of([(0, [0, 1])], order))
+}
+
+test "an order lists just the nodes that aren't removed" {
+  puzzle = Puzzle { ..two_loops(), mode: :nodes, items: two_loops().items[..3] }
+  expect check_cuts(puzzle, plan_of([(0, [0, 1])], [1, 2]))
+  expect not check_cuts(puzzle, plan_of([(0, [0, 1])], each([1, 2, 0], [1], [2, 1])))
+}
+
+test "cuts that are repeated or out of order are caught" {
+  puzzle = unweighted(2, [(0, 0), (1, 1)])
+  expect check_cuts(puzzle, plan_of([(0, [0]), (1, [1])], [0, 1]))
+  expect not check_cuts(puzzle, plan_of([(1, [1]), (0, [0])], [0, 1]))
+  expect not check_cuts(puzzle, plan_of([(0, [0]), (1, [1]), (1, [1])], [0, 1]))
+}
