@@ -44,6 +44,12 @@ pub fn cut_edges<N: Key + Copy + Owned>(
   }
 
   claim if succeeds {
+    promises.adds_up_to(edges, result.packing, result.lower_bound)
+      and promises.fits_edges(edges, result.packing)
+      and promises.total_length(result.packing) <= packing_limit
+  }
+
+  claim if succeeds {
     every other: List<Size> {
       if promises.is_edge_solution(edges, other) {
         result.lower_bound <= promises.edge_cost(edges, other)
@@ -75,6 +81,7 @@ pub fn cut_edges<N: Key + Copy + Owned>(
   proof transfer.edge_terms_agree(edges, numbered)
   plan = solve.solve(numbered, packing_limit)
   prove plan.cuts.is_empty() or promises.is_loop(edges, plan.cuts[0].restores)
+  proof transfer.edge_loads_agree(edges, numbered, plan.packing)
   spec order = plan.order
   named = with_names(plan, names)
   proof transfer.edge_orders_agree(
@@ -103,6 +110,12 @@ pub fn cut_nodes<N: Key + Copy + Owned>(
       and promises.are_in_order(result.cuts)
       and result.cost == promises.node_cost(nodes, removed_by(result.cuts))
       and promises.is_node_order(nodes, edges, removed_by(result.cuts), result.order)
+  }
+
+  claim if succeeds {
+    promises.adds_up_to(edges, result.packing, result.lower_bound)
+      and promises.fits_nodes(nodes, edges, result.packing)
+      and promises.total_length(result.packing) <= packing_limit
   }
 
   claim if succeeds {
@@ -148,6 +161,7 @@ pub fn cut_nodes<N: Key + Copy + Owned>(
   }
 
   prove plan.cuts.is_empty() or promises.is_loop(edges, plan.cuts[0].restores)
+  proof transfer.node_loads_agree(nodes, edges, numbered, plan.packing)
   with_names(plan, names)
 }
 

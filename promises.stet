@@ -1,6 +1,6 @@
 // The terms in which the package's claims are stated. They speak only of the caller's own edges,
 // and share nothing with the solver. `removed` is a list of positions in the input.
-import ./cyclebreaker { Cut, Edge, Node }
+import ./cyclebreaker { Cut, Edge, Node, PackedLoop }
 
 // Each edge ends where the next begins, and the last ends where the first begins.
 pub spec fn is_loop<N: Key + Owned>(edges: [Edge<N>], steps: [Size]) -> Bool {
@@ -177,3 +177,45 @@ pub spec fn is_node_order<N: Key + Owned>(
       if order.has(edge.from) and order.has(edge.to) { points_forward(edge, order) }
     })
 }
+
+// The loops are real, and their amounts add up to the bound.
+pub spec fn adds_up_to<N: Key + Owned>(
+  edges: [Edge<N>],
+  packing: [PackedLoop],
+  bound: Int,
+) -> Bool {
+  (every packed in packing { is_loop(edges, packed.edges) })
+    and bound == packing.sum(packed => packed.amount)
+}
+
+// The amounts of the loops that follow the edge at `index`.
+pub spec fn edge_load(packing: [PackedLoop], index: Size) -> Int {
+  packing.sum(packed => packed.edges.sum(step => if step == index { packed.amount } else { 0 }))
+}
+
+pub spec fn fits_edges<N: Key + Owned>(edges: [Edge<N>], packing: [PackedLoop]) -> Bool {
+  every index, edge in edges {
+    edge.is_protected or edge_load(packing, index) <= edge.weight
+  }
+}
+
+// The amounts of the loops that pass through the node with this name.
+pub spec fn node_load<N: Key + Owned>(edges: [Edge<N>], packing: [PackedLoop], name: N) -> Int {
+  packing.sum(packed => packed.edges.sum(step => if step < edges.size and edges[step].from == name {
+    packed.amount
+  } else {
+    0
+  }))
+}
+
+pub spec fn fits_nodes<N: Key + Owned>(
+  nodes: [Node<N>],
+  edges: [Edge<N>],
+  packing: [PackedLoop],
+) -> Bool {
+  every node in nodes {
+    must_stay(node, edges) or node_load(edges, packing, node.name) <= node.weight
+  }
+}
+
+pub spec fn total_length(packing: [PackedLoop]) -> Int { packing.sum(packed => packed.edges.size) }

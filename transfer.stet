@@ -1,6 +1,7 @@
 // Proves that what holds of the numbered graph holds of the caller's own.
-import ./cyclebreaker { Cut, Edge, Node }
+import ./cyclebreaker { Cut, Edge, Node, PackedLoop }
 import ./promises
+import ./solver/bound
 import ./solver/puzzle { Arc, Puzzle }
 import ./solver/solve
 import ./solver/verify
@@ -151,5 +152,36 @@ pub proof fn node_terms_agree<N: Key + Owned>(nodes: [Node<N>], edges: [Edge<N>]
     every i, edge in edges {
       promises.removes_name(nodes, removed, edge.from) == verify.takes_out(puzzle, removed, i)
     }
+  }
+}
+
+pub proof fn edge_loads_agree<N: Key + Owned>(
+  edges: [Edge<N>],
+  puzzle: Puzzle,
+  packing: [PackedLoop],
+) {
+  require stands_for_edges(edges, puzzle), bound.fits(puzzle, packing)
+  claim every packed in packing { promises.is_loop(edges, packed.edges) }
+  claim promises.fits_edges(edges, packing)
+
+  loops_agree(edges, puzzle)
+  prove every index in 0..edges.size {
+    promises.edge_load(packing, index) == bound.load(puzzle, packing, index)
+  }
+}
+
+pub proof fn node_loads_agree<N: Key + Owned>(
+  nodes: [Node<N>],
+  edges: [Edge<N>],
+  puzzle: Puzzle,
+  packing: [PackedLoop],
+) {
+  require stands_for_nodes(nodes, edges, puzzle), bound.fits(puzzle, packing)
+  claim every packed in packing { promises.is_loop(edges, packed.edges) }
+  claim promises.fits_nodes(nodes, edges, packing)
+
+  loops_agree(edges, puzzle)
+  prove every n, node in nodes {
+    promises.node_load(edges, packing, node.name) == bound.load(puzzle, packing, n)
   }
 }

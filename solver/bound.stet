@@ -11,7 +11,7 @@ pub spec fn is_lower_bound(puzzle: Puzzle, bound: Int) -> Bool {
 }
 
 // What one loop asks of an item: its amount, for each time that it passes through.
-spec fn share(puzzle: Puzzle, steps: [Size], amount: Int, item: Size) -> Int {
+pub spec fn share(puzzle: Puzzle, steps: [Size], amount: Int, item: Size) -> Int {
   steps.sum(step => if step < puzzle.arcs.size and puzzle.item_of(step) == item {
     amount
   } else {
@@ -19,11 +19,11 @@ spec fn share(puzzle: Puzzle, steps: [Size], amount: Int, item: Size) -> Int {
   })
 }
 
-spec fn load(puzzle: Puzzle, packing: [PackedLoop], item: Size) -> Int {
+pub spec fn load(puzzle: Puzzle, packing: [PackedLoop], item: Size) -> Int {
   packing.sum(packed => share(puzzle, packed.edges, packed.amount, item))
 }
 
-spec fn fits(puzzle: Puzzle, packing: [PackedLoop]) -> Bool {
+pub spec fn fits(puzzle: Puzzle, packing: [PackedLoop]) -> Bool {
   (every packed in packing { is_loop(puzzle, packed.edges) })
     and (every item in 0..puzzle.items.size {
       puzzle.items[item].is_protected or load(puzzle, packing, item) <= puzzle.items[item].weight
@@ -31,6 +31,10 @@ spec fn fits(puzzle: Puzzle, packing: [PackedLoop]) -> Bool {
 }
 
 pub fn check_packing(puzzle: Puzzle, packing: [PackedLoop], bound: Int) -> Bool {
+  claim if result {
+    fits(puzzle, packing) and bound == packing.sum(packed => packed.amount)
+  }
+
   claim if result { is_lower_bound(puzzle, bound) }
 
   if not packing.all(packed => check_loop(puzzle, packed.edges)) { return false }

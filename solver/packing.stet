@@ -17,6 +17,8 @@ type Packer {
 // loop passes through a cut, so only those are searched from. Cuts with short loops go first, since
 // those use up the least weight for what they add.
 pub fn pack_loops(puzzle: Puzzle, links: Links, cuts: [Cut], limit: Size) -> List<PackedLoop> {
+  claim result.sum(packed => packed.edges.size) <= limit
+
   var packer = Packer {
     spare: puzzle.items.map(item => if item.is_protected { Int.max_value() } else { item.weight }),
     regions: links.components.map(component => Int(component)),
@@ -26,7 +28,11 @@ pub fn pack_loops(puzzle: Puzzle, links: Links, cuts: [Cut], limit: Size) -> Lis
 
   var packing = List<PackedLoop>(), total_length = 0
   for cut in cuts.sorted_by(cut => cut.restores.size) {
+    invariant total_length == packing.sum(packed => packed.edges.size) and total_length <= limit
+
     while packer.loop_through(puzzle, links, cut.index) is some(edges) {
+      invariant total_length == packing.sum(packed => packed.edges.size) and total_length <= limit
+
       total_length += edges.size
       if total_length > limit { return packing }
       packing.push(packer.fill(puzzle, edges))

@@ -36,6 +36,12 @@ pub fn solve(puzzle: Puzzle, packing_limit: Size) -> Plan<Size> fails Refusal {
   }
 
   claim if succeeds { bound.is_lower_bound(puzzle, result.lower_bound) }
+  claim if succeeds {
+    bound.fits(puzzle, result.packing)
+      and result.lower_bound == result.packing.sum(packed => packed.amount)
+      and result.packing.sum(packed => packed.edges.size) <= packing_limit
+  }
+
   claim if fails :protected_loop(steps) { puzzle.mode is :edges and verify.is_stuck(puzzle, steps) }
   claim if fails :pinned_loop(steps) { puzzle.mode is :nodes and verify.is_stuck(puzzle, steps) }
   claim (fails :too_large) == is_too_large(puzzle)
@@ -53,8 +59,10 @@ pub fn solve(puzzle: Puzzle, packing_limit: Size) -> Plan<Size> fails Refusal {
   plan
 }
 
-// Nothing is proved about these steps, so they can be changed freely.
+// Only the packing's length is proved of these steps, so they can otherwise be changed freely.
 fn propose(puzzle: Puzzle, packing_limit: Size) -> Plan<Size> {
+  claim result.packing.sum(packed => packed.edges.size) <= packing_limit
+
   links = Links(puzzle, _ => true)
   draft = match puzzle.mode {
     :edges => edge_order.choose_cuts(puzzle, links)
