@@ -167,6 +167,11 @@ pub fn cut_nodes<N: Key + Copy + Owned>(
 
 // Lists the nodes that the edges mention, in order of first mention, each with a weight of 1.
 pub fn nodes_of<N: Key + Copy + Owned>(edges: [Edge<N>]) -> List<Node<N>> {
+  claim promises.are_well_listed(result, edges)
+  claim every node in result {
+    promises.is_mentioned(edges, node.name) and node.weight == 1 and not node.is_protected
+  }
+
   names_in(edges).map(name => Node { name })
 }
 
@@ -174,6 +179,14 @@ pub fn nodes_of<N: Key + Copy + Owned>(edges: [Edge<N>]) -> List<Node<N>> {
 // list that the loop was found in.
 pub fn names_along<N: Key + Copy + Owned>(edges: [Edge<N>], steps: Loop) -> List<N> {
   require every step in steps { step < edges.size }
+  claim if steps.is_empty() { result.is_empty() }
+  claim if promises.is_loop(edges, steps) {
+    result.size == steps.size + 1
+      and result[steps.size] == result[0]
+      and (every at, step in steps {
+        result[at] == edges[step].from and result[at + 1] == edges[step].to
+      })
+  }
 
   first = steps.first() else return []
   [edges[first].from] + steps.map(step => edges[step].to)
