@@ -1,4 +1,4 @@
-import cyclebreaker { Cut, Edge, Plan, cut_edges, names_along }
+import cyclebreaker { Cut, Edge, Plan, Weight, cut_edges, names_along }
 import ./helpers { edge, protected }
 import ./model { Sketch }
 
@@ -85,6 +85,11 @@ fn check_packing(edges: [Edge<Int>], plan: Plan<Int>) {
 }
 
 fn check_against_model(edges: [Edge<Int>]) {
+  if model.overflows(edges.filter(edge => not edge.is_protected).map(edge => edge.weight)) {
+    expect cut_edges(edges) fails :too_heavy
+    return
+  }
+
   plan = cut_edges(edges) catch refusal {
     :protected_loop(steps) = refusal else panic("refused because {refusal}")
     expect model.is_loop(edges, steps) and steps.all(step => edges[step].is_protected)
@@ -95,7 +100,7 @@ fn check_against_model(edges: [Edge<Int>]) {
   left = model.without_edges(edges, removed)
   expect not model.has_loop(left)
   expect removed.is_sorted() and removed.all(index => not edges[index].is_protected)
-  expect plan.cost == edges.sum(edge => edge.weight) - left.sum(edge => edge.weight)
+  expect plan.cost == removed.sum(index => edges[index].weight)
 
   for cut in plan.cuts {
     expect model.has_loop(left + [edges[cut.index]])
@@ -124,4 +129,37 @@ fn check_against_model(edges: [Edge<Int>]) {
 
 test "any small graph's plan keeps the rules" (sketches: List<Sketch>) {
   check_against_model(model.edges_from(sketches))
+}
+
+test "weights of any size keep the rules, or are too heavy" (
+  sketches: List<Sketch>,
+  weights: [Weight; 10],
+) {
+  var edges = model.edges_from(sketches)
+  for index in 0..edges.size { edges[index].weight = weights[index] }
+  check_against_model(edges)
+}
+
+test "weights that add up to the largest Int keep the rules, and one more is too heavy" (
+  sketches: List<Sketch>,
+) {
+  var edges = model.edges_from(sketches)
+  var weights =
+    model.stretched(edges.filter(edge => not edge.is_protected).map(edge => edge.weight))
+  for edit edge in edges {
+    edge.weight = if edge.is_protected { Int.max_value() } else { weights.remove(0) }
+  }
+
+  check_against_model(edges)
+  check_against_model(edges + [Edge { from: 0, to: 1, weight: 1 }])
+}
+
+test "the weight of a protected edge changes nothing" (sketches: List<Sketch>, weight: Weight) {
+  edges = model.edges_from(sketches)
+  plan = cut_edges(edges) catch :protected_loop(_) { return }
+  expect cut_edges(edges.map(edge => if edge.is_protected {
+    Edge { ..edge, weight }
+  } else {
+    edge
+  })) == plan
 }

@@ -1,5 +1,5 @@
 // Slow, obvious versions of the spec's words, which share no code with the package.
-import cyclebreaker { Edge, Loop, Node }
+import cyclebreaker { Edge, Loop, Node, Weight }
 
 // With so few nodes, generated graphs are full of loops, self-loops and parallel edges.
 pub type Name = Int where 0 <= it < 5
@@ -13,6 +13,20 @@ pub fn edges_from(sketches: [Sketch]) -> List<Edge<Int>> {
     weight: sketch.weight,
     is_protected: sketch.die == 3,
   })
+}
+
+// Scales the weights so that they add up to exactly the largest Int, unless there are none.
+pub fn stretched(weights: [Weight]) -> List<Weight> {
+  factor = Int.max_value() / max(1, weights.sum())
+  var scaled: List<Weight> = weights.map(weight => weight * factor)
+  if not scaled.is_empty() { scaled[0] += Int.max_value() - scaled.sum() }
+  scaled
+}
+
+pub fn overflows(weights: [Weight]) -> Bool {
+  var total: i128 = 0
+  for weight in weights { total += weight }
+  total > Int.max_value()
 }
 
 // Drops the edges that lead nowhere until none do. Any that are left go round in circles.

@@ -1,4 +1,4 @@
-import cyclebreaker { Cut, Edge, Node, Plan, cut_nodes, nodes_of }
+import cyclebreaker { Cut, Edge, Node, Plan, Weight, cut_nodes, nodes_of }
 import ./helpers { edge, node, protected }
 import ./model { Sketch }
 
@@ -64,7 +64,16 @@ fn check_packing(nodes: [Node<Int>], edges: [Edge<Int>], plan: Plan<Int>) {
   expect not model.has_loop(model.without_nodes(edges, full))
 }
 
+fn removable_weights(nodes: [Node<Int>], edges: [Edge<Int>]) -> List<Weight> {
+  nodes.filter(node => not model.must_stay(node, edges)).map(node => node.weight)
+}
+
 fn check_against_model(nodes: [Node<Int>], edges: [Edge<Int>]) {
+  if model.overflows(removable_weights(nodes, edges)) {
+    expect cut_nodes(nodes, edges) fails :too_heavy
+    return
+  }
+
   plan = cut_nodes(nodes, edges) catch refusal {
     expect model.least_node_cost(nodes, edges) is none
     if model.has_loop(edges.filter(edge => edge.is_protected)) {
@@ -99,16 +108,61 @@ fn check_against_model(nodes: [Node<Int>], edges: [Edge<Int>]) {
   expect left.all(edge => model.points_forward(edge, plan.order))
 }
 
-test "any small graph's plan keeps the rules" (sketches: List<Sketch>, weights: [u8; 5]) {
-  nodes = List.filled_by(5, name => Node<Int> {
+fn five_nodes(weight_of: fn(Int) -> Weight) -> List<Node<Int>> {
+  List.filled_by(5, name => Node<Int> {
     name,
-    weight: weights[name],
-    is_protected: weights[name] == 2,
+    weight: weight_of(name),
+    is_protected: weight_of(name) == 2,
   })
+}
 
+// A few protected edges are enough to pin most of five nodes, so each graph is also tried without.
+fn with_and_without_protection(sketches: [Sketch]) -> List<List<Edge<Int>>> {
   edges = model.edges_from(sketches)
-  check_against_model(nodes, edges)
+  [edges, edges.map(edge => Edge { ..edge, is_protected: false })]
+}
 
-  // A few protected edges are enough to pin most of five nodes.
-  check_against_model(nodes, edges.map(edge => Edge { ..edge, is_protected: false }))
+test "any small graph's plan keeps the rules" (sketches: List<Sketch>, weights: [u8; 5]) {
+  for edges in with_and_without_protection(sketches) {
+    check_against_model(five_nodes(name => weights[name]), edges)
+  }
+}
+
+test "weights of any size keep the rules, or are too heavy" (
+  sketches: List<Sketch>,
+  weights: [Weight; 5],
+) {
+  for edges in with_and_without_protection(sketches) {
+    check_against_model(five_nodes(name => weights[name]), edges)
+  }
+}
+
+test "weights that add up to the largest Int keep the rules, and one more is too heavy" (
+  sketches: List<Sketch>,
+  small: [u8; 5],
+) {
+  for edges in with_and_without_protection(sketches) {
+    var nodes = five_nodes(name => small[name])
+    var weights = model.stretched(removable_weights(nodes, edges))
+    for edit node in nodes {
+      node.weight = if model.must_stay(node, edges) { Int.max_value() } else { weights.remove(0) }
+    }
+
+    check_against_model(nodes, edges)
+    check_against_model(nodes + [Node { name: 5, weight: 1 }], edges)
+  }
+}
+
+test "the weights of the edges, and of nodes that have to stay, change nothing" (
+  sketches: List<Sketch>,
+  weights: [u8; 5],
+  weight: Weight,
+) {
+  for edges in with_and_without_protection(sketches) {
+    nodes = five_nodes(name => weights[name])
+    plan = cut_nodes(nodes, edges) catch :protected_loop(_) | :pinned_loop(_) { continue }
+    reweighed =
+      nodes.map(node => if model.must_stay(node, edges) { Node { ..node, weight } } else { node })
+    expect cut_nodes(reweighed, edges.map(edge => Edge { ..edge, weight })) == plan
+  }
 }
