@@ -1,4 +1,5 @@
 import cyclebreaker { Cut, Edge, Plan, Weight, cut_edges, names_along }
+import ./graphs { Spread }
 import ./helpers { edge, protected }
 import ./model { Sketch }
 
@@ -108,7 +109,13 @@ fn check_against_model(edges: [Edge<Int>]) {
     expect cut.restores[1..].all(step => not removed.has(step))
   }
 
-  expect model.least_edge_cost(edges) is some(least) and plan.lower_bound <= least <= plan.cost
+  minimum = if edges.size <= 11 {
+    model.least_edge_cost(edges)
+  } else {
+    model.least_backward_weight(10, edges)
+  }
+
+  expect minimum is some(least) and plan.lower_bound <= least <= plan.cost
   check_packing(edges, plan)
 
   names = Set.of(edges.flat_map(edge => [edge.from, edge.to]))
@@ -129,6 +136,10 @@ fn check_against_model(edges: [Edge<Int>]) {
 
 test "any small graph's plan keeps the rules" (sketches: List<Sketch>) {
   check_against_model(model.edges_from(sketches))
+}
+
+test "a plan for 6 to 10 nodes keeps the rules" (seed: u64, spread: Spread) {
+  check_against_model(graphs.protected_tangle(seed, spread).edges)
 }
 
 test "weights of any size keep the rules, or are too heavy" (

@@ -79,6 +79,35 @@ pub fn least_edge_cost(edges: [Edge<Int>]) -> Int? {
     .min()
 }
 
+// The same minimum for more edges than that can try, as the least weight that points backward in
+// any order. The names have to be in 0..node_count.
+pub fn least_backward_weight(node_count: Size, edges: [Edge<Int>]) -> Int? {
+  // For each set of nodes, as bits, the least that points backward among them.
+  var least: List<Int?> = [0]
+  for set in 1..1 << node_count {
+    var best: Int? = none
+    for last in 0..node_count {
+      if not has_bit(set, last) { continue }
+      rest = least[set - (1 << last)] else continue
+      backward = edges.filter(edge => edge.from == last and has_bit(set, edge.to))
+      if backward.any(edge => edge.is_protected) { continue }
+      weight = rest + backward.sum(edge => edge.weight)
+      best = min(best else weight, weight)
+    }
+
+    least.push(best)
+  }
+
+  least[least.size - 1]
+}
+
+fn has_bit(set: Int, node: Int) -> Bool { (set >> node) % 2 == 1 }
+
+test "both ways of finding the edges' minimum agree" (sketches: List<Sketch>) {
+  edges = edges_from(sketches)
+  expect least_backward_weight(5, edges) == least_edge_cost(edges)
+}
+
 // In the tests of the node mode, a node's name is its position.
 pub fn without_nodes(edges: [Edge<Int>], removed: [Size]) -> List<Edge<Int>> {
   edges.filter(edge => removed.all(node => node != edge.from and node != edge.to))

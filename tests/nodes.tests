@@ -1,4 +1,5 @@
 import cyclebreaker { Cut, Edge, Node, Plan, Weight, cut_nodes, nodes_of }
+import ./graphs { Spread }
 import ./helpers { edge, node, protected }
 import ./model { Sketch }
 
@@ -126,6 +127,11 @@ test "any small graph's plan keeps the rules" (sketches: List<Sketch>, weights: 
   for edges in with_and_without_protection(sketches) {
     check_against_model(five_nodes(name => weights[name]), edges)
   }
+}
+
+test "a plan for 6 to 10 nodes keeps the rules" (seed: u64, spread: Spread) {
+  graph = graphs.protected_tangle(seed, spread)
+  check_against_model(graph.nodes, graph.edges)
 }
 
 test "weights of any size keep the rules, or are too heavy" (

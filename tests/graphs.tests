@@ -1,0 +1,44 @@
+// Random graphs that a seed repeats. Their nodes are named 0, 1, 2…
+import cyclebreaker { Edge, Node, Weight }
+import random
+
+// Every weight is 1, or they're from 1 to 1,000 and spread evenly, or evenly by their logarithm.
+pub type Spread = equal | even | logarithmic
+
+pub fn Spread.draw(self, edit rng: random.Rng) -> Weight {
+  match self {
+    :equal => 1
+    :even => 1 + rng.below(1_000)
+    :logarithmic => F64(1_001).pow(rng.float()).to_int_clamped(1, 1_000)
+  }
+}
+
+pub data Graph { nodes: List<Node<Int>>, edges: List<Edge<Int>> }
+
+// Any node may lead to any other. There are no self-loops, which every plan gets right.
+pub fn tangle(edit rng: random.Rng, node_count: Size, edge_count: Size, spread: Spread) -> Graph {
+  nodes = List.filled_by(node_count, name => Node<Int> { name, weight: spread.draw(edit rng) })
+  edges = List.filled_by(edge_count, _ => {
+    from = rng.below(node_count)
+    to = (from + 1 + rng.below(node_count - 1)) % node_count
+    Edge<Int> { from, to, weight: spread.draw(edit rng) }
+  })
+
+  Graph { nodes, edges }
+}
+
+// A tangle of 6 to 10 nodes, with one to three times as many edges.
+pub fn small_tangle(edit rng: random.Rng, spread: Spread) -> Graph {
+  node_count = 6 + rng.below(5)
+  edge_count = node_count + rng.below(2 * node_count + 1)
+  tangle(edit rng, node_count, edge_count, spread)
+}
+
+// A small tangle in which about one node in ten is protected, and one edge in twenty.
+pub fn protected_tangle(seed: u64, spread: Spread) -> Graph {
+  var rng = random.new(seed)
+  var graph = small_tangle(edit rng, spread)
+  for edit node in graph.nodes { node.is_protected = rng.below(10) == 0 }
+  for edit edge in graph.edges { edge.is_protected = rng.below(20) == 0 }
+  graph
+}
