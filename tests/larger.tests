@@ -68,7 +68,7 @@ test "a long chain of ever heavier nodes is solved exactly" {
 }
 
 // The rules alone would let the cuts be heavy and the bound be 0.
-test "on small graphs, the costs and the bounds add up to within 3% of the true minimums" {
+test "with weights under 10 on tiny graphs, costs and bounds add up to within 3% of the minimums" {
   var rng = random.new(7)
   mode = each("edges", "nodes")
   var cost = 0, least = 0, bound = 0

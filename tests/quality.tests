@@ -1,0 +1,93 @@
+// The rules alone would let the cuts be heavy and the bound be 0. These tests hold both to what was
+// measured, with no slack, since the same input always gives the same plan. README.md quotes these
+// figures, so when the search improves, record the new ones in both places.
+import cyclebreaker { Edge, Plan, cut_edges, cut_nodes }
+import random
+import ./graphs { Graph, Spread }
+import ./model
+
+type Mode = edges | nodes
+
+fn Mode.plan(self, graph: Graph) -> Plan<Int> {
+  match self {
+    :edges => cut_edges(graph.edges)
+    :nodes => cut_nodes(graph.nodes, graph.edges)
+  }
+}
+
+fn Mode.minimum(self, graph: Graph) -> Int {
+  least = match self {
+    :edges => model.least_backward_weight(graph.nodes.size, graph.edges)
+    :nodes => model.least_node_cost(graph.nodes, graph.edges)
+  }
+
+  least else panic("nothing is protected")
+}
+
+// Totals over 1,000 graphs. `lightest` counts the plans that cost the minimum, and `worst` is the
+// highest cost of one plan, in percent of its minimum.
+table Small | mode: Mode | spread: Spread | minimum: Int | cost: Int | bound: Int | lightest: Int
+    | worst: Int {
+  equal_edges       | :edges | :equal       | 2_646   | 2_683   | 2_635   | 966 | 200
+  even_edges        | :edges | :even        | 976_980 | 993_632 | 973_013 | 919 | 355
+  logarithmic_edges | :edges | :logarithmic | 121_578 | 126_776 | 121_389 | 919 | 6_100
+  equal_nodes       | :nodes | :equal       | 1_613   | 1_616   | 1_501   | 997 | 150
+  even_nodes        | :nodes | :even        | 564_579 | 579_713 | 548_370 | 923 | 202
+  logarithmic_nodes | :nodes | :logarithmic | 72_862  | 73_236  | 72_344  | 986 | 156
+}
+
+test "on 6 to 10 nodes, plans and bounds are as near the true minimum as they were" {
+  recorded = each(Small.all)
+  var rng = random.new(7), minimum = 0, cost = 0, bound = 0, lightest = 0
+  for _ in 0..1_000 {
+    graph = graphs.small_tangle(edit rng, recorded.spread)
+    plan = recorded.mode.plan(graph)
+    least = recorded.mode.minimum(graph)
+    expect plan.cost * 100 <= least * recorded.worst
+
+    minimum += least
+    cost += plan.cost
+    bound += plan.lower_bound
+    if plan.cost == least { lightest += 1 }
+  }
+
+  expect minimum == recorded.minimum  // Or else these aren't the graphs that were measured.
+  expect cost <= recorded.cost and bound >= recorded.bound and lightest >= recorded.lightest
+}
+
+// One graph of 4,000 edges for each row, and its cost and bound in each mode.
+table Medium         | node_count: Size | spread: Spread | edges: (Int, Int)  | nodes: (Int, Int) {
+  sparse_equal       | 1_000            | :equal         | (598, 302)         | (233, 102)
+  sparse_even        | 1_000            | :even          | (212_565, 113_141) | (80_968, 41_492)
+  sparse_logarithmic | 1_000            | :logarithmic   | (22_848, 7_385)    | (5_215, 3_262)
+  dense_equal        | 100              | :equal         | (1_518, 1_270)     | (86, 47)
+  dense_even         | 100              | :even          | (706_499, 592_210) | (40_380, 24_252)
+  dense_logarithmic  | 100              | :logarithmic   | (159_897, 123_706) | (10_106, 7_061)
+}
+
+test "on 4,000 edges, plans are no heavier than they were, and bounds no lower" {
+  recorded = each(Medium.all)
+  mode = each(Mode.all)
+  (cost, bound) = if mode is :edges { recorded.edges } else { recorded.nodes }
+  var rng = random.new(7)
+  plan = mode.plan(graphs.tangle(edit rng, recorded.node_count, 4_000, recorded.spread))
+  expect plan.cost <= cost and plan.lower_bound >= bound
+}
+
+// Two loops share the edge 4 -> 0. Cutting the lightest edge of each would cost 3, but the search
+// cuts the shared one, however heavy, since no move of a single node gets away from that.
+test "where a plan costs many times the minimum, its bound shows that" {
+  heavy: Size = each(100, 1_000_000)
+  edges: List<Edge<Int>> = [
+    Edge { from: 0, to: 1, weight: 3 * heavy },
+    Edge { from: 0, to: 3, weight: 2 },
+    Edge { from: 3, to: 4, weight: 2 },
+    Edge { from: 4, to: 0, weight: heavy },
+    Edge { from: 2, to: 4, weight: 2 * heavy },
+    Edge { from: 1, to: 2, weight: 1 },
+  ]
+
+  plan = cut_edges(edges)
+  expect model.least_edge_cost(edges) == 3
+  expect plan.cost <= heavy and plan.lower_bound == 3
+}
