@@ -1,0 +1,51 @@
+// Runs the graphs of README.md's table of large ones, and fails if a plan is heavier than it was or
+// a bound is lower. Each call also checks its own plan against the rules.
+import cyclebreaker { Edge, Plan, cut_edges, cut_nodes, nodes_of }
+import ../bench/shapes { layers, tangle }
+
+data Figures { cost: Int, bound: Int }
+
+type GotWorse { label: Text, recorded: Figures, now: Figures }
+
+GotWorse is Shown {
+  fn text(self) -> Text { "{@label} had {@recorded}, and now has {@now}" }
+}
+
+fn compare(label: Str, plan: Plan<Int>, recorded: Figures) {
+  now = Figures { cost: plan.cost, bound: plan.lower_bound }
+  if now.cost > recorded.cost or now.bound < recorded.bound {
+    fail GotWorse { label, recorded, now }
+  }
+}
+
+fn check(shape: Str, edges: [Edge<Int>], by_edge: Figures, by_node: Figures) {
+  compare("{shape} by edge", cut_edges(edges), by_edge)
+  compare("{shape} by node", cut_nodes(nodes_of(edges), edges), by_node)
+}
+
+fn main() {
+  check(
+    "ranking",
+    tangle(500, 125_000, 100),
+    Figures { cost: 2_766_162, bound: 2_188_027 },
+    Figures { cost: 482, bound: 355 },
+  )
+  check(
+    "layers",
+    layers(200_000, 1_000_000),
+    Figures { cost: 54_472, bound: 38_783 },
+    Figures { cost: 6_018, bound: 4_982 },
+  )
+  check(
+    "tangle",
+    tangle(10_000, 50_000, 100),
+    Figures { cost: 336_186, bound: 142_234 },
+    Figures { cost: 2_950, bound: 860 },
+  )
+  check(
+    "large tangle",
+    tangle(100_000, 300_000, 100),
+    Figures { cost: 976_595, bound: 294_026 },
+    Figures { cost: 14_406, bound: 3_108 },
+  )
+}
