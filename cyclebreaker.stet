@@ -32,7 +32,7 @@ pub const default_packing_limit = 20_000_000
 pub fn cut_edges<N: Key + Copy + Owned>(
   edges: [Edge<N>],
   packing_limit: Size = default_packing_limit,
-) -> Plan<N> fails Refusal {
+) -> Plan<N> fails Refusal uses nothing {
   claim if succeeds {
     promises.is_edge_solution(edges, removed_by(result.cuts))
       and (every cut in result.cuts {
@@ -101,7 +101,7 @@ pub fn cut_nodes<N: Key + Copy + Owned>(
   nodes: [Node<N>],
   edges: [Edge<N>],
   packing_limit: Size = default_packing_limit,
-) -> Plan<N> fails Refusal {
+) -> Plan<N> fails Refusal uses nothing {
   claim if succeeds {
     promises.is_node_solution(nodes, edges, removed_by(result.cuts))
       and (every cut in result.cuts {

@@ -1,6 +1,8 @@
 // Checks a packing of loops, and proves that one which fits is a lower bound on every solution.
 import ./puzzle { PackedLoop, Puzzle }
-import ./verify { breaks_every_loop, check_loop, is_loop, may_remove, takes_out, weight_of }
+import ./verify {
+  breaks_every_loop, check_loop, is_loop, item_for, may_remove, takes_out, weight_of,
+}
 
 pub spec fn is_lower_bound(puzzle: Puzzle, bound: Int) -> Bool {
   every removed: List<Size> {
@@ -12,7 +14,7 @@ pub spec fn is_lower_bound(puzzle: Puzzle, bound: Int) -> Bool {
 
 // What one loop asks of an item: its amount, for each time that it passes through.
 pub spec fn share(puzzle: Puzzle, steps: [Size], amount: Int, item: Size) -> Int {
-  steps.sum(step => if step < puzzle.arcs.size and puzzle.item_of(step) == item {
+  steps.sum(step => if step < puzzle.arcs.size and item_for(puzzle, step) == item {
     amount
   } else {
     0

@@ -9,8 +9,13 @@ pub spec fn is_loop(puzzle: Puzzle, steps: [Size]) -> Bool {
     and puzzle.arcs[steps[steps.size - 1]].to == puzzle.arcs[steps[0]].from
 }
 
+// What `Puzzle.item_of` has to return. A claim that called it would share its mistakes.
+pub spec fn item_for(puzzle: Puzzle, edge: Size) -> Size {
+  if puzzle.mode is :nodes and edge < puzzle.arcs.size { puzzle.arcs[edge].from } else { edge }
+}
+
 pub spec fn takes_out(puzzle: Puzzle, removed: [Size], edge: Size) -> Bool {
-  edge < puzzle.arcs.size and removed.has(puzzle.item_of(edge))
+  edge < puzzle.arcs.size and removed.has(item_for(puzzle, edge))
 }
 
 pub spec fn breaks_every_loop(puzzle: Puzzle, removed: [Size]) -> Bool {
@@ -30,7 +35,7 @@ pub spec fn may_remove(puzzle: Puzzle, removed: [Size]) -> Bool {
 // Nothing on this loop may be removed.
 pub spec fn is_stuck(puzzle: Puzzle, steps: [Size]) -> Bool {
   is_loop(puzzle, steps)
-    and (every step in steps { puzzle.items[puzzle.item_of(step)].is_protected })
+    and (every step in steps { puzzle.items[item_for(puzzle, step)].is_protected })
 }
 
 pub spec fn weight_of(puzzle: Puzzle, removed: [Size]) -> Int {
@@ -40,7 +45,7 @@ pub spec fn weight_of(puzzle: Puzzle, removed: [Size]) -> Int {
 // The cut's loop starts at its item, and no other removal breaks that loop.
 pub spec fn is_needed(puzzle: Puzzle, removed: [Size], cut: Cut) -> Bool {
   is_loop(puzzle, cut.restores)
-    and puzzle.item_of(cut.restores[0]) == cut.index
+    and item_for(puzzle, cut.restores[0]) == cut.index
     and (every at in 1..cut.restores.size { not takes_out(puzzle, removed, cut.restores[at]) })
 }
 
