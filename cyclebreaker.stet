@@ -162,7 +162,17 @@ pub fn cut_nodes<N: Key + Copy + Owned>(
 
   prove plan.cuts.is_empty() or promises.is_loop(edges, plan.cuts[0].restores)
   proof transfer.node_loads_agree(nodes, edges, numbered, plan.packing)
-  with_names(plan, names)
+  spec order = plan.order
+  named = with_names(plan, names)
+  proof transfer.node_orders_agree(
+    nodes,
+    edges,
+    numbered,
+    removed_by(named.cuts),
+    order,
+    named.order,
+  )
+  named
 }
 
 // Lists the nodes that the edges mention, in order of first mention, each with a weight of 1.

@@ -155,6 +155,24 @@ pub proof fn node_terms_agree<N: Key + Owned>(nodes: [Node<N>], edges: [Edge<N>]
   }
 }
 
+pub proof fn node_orders_agree<N: Key + Owned>(
+  nodes: [Node<N>],
+  edges: [Edge<N>],
+  puzzle: Puzzle,
+  removed: [Size],
+  order: [Size],
+  named: [N],
+) {
+  require promises.are_well_listed(nodes, edges), number_alike(nodes, edges, puzzle.arcs)
+  require puzzle.mode is :nodes, puzzle.node_count == nodes.size
+  require verify.is_right_order(puzzle, removed, order)
+  require is_naming_of(named, order, nodes.map(node => node.name))
+  claim promises.is_node_order(nodes, edges, removed, named)
+
+  // No two nodes share a name, so a node's name is listed exactly when its number is.
+  prove every n, node in nodes { named.has(node.name) == order.has(n) }
+}
+
 pub proof fn edge_loads_agree<N: Key + Owned>(
   edges: [Edge<N>],
   puzzle: Puzzle,
