@@ -155,6 +155,8 @@ pub fn cut_nodes<N: Key + Copy + Owned>(
   plan = solve.solve(numbered, packing_limit) catch :pinned_loop(found) {
     // A loop of protected edges is the plainer reason, so it's given whenever there is one.
     by_edge = edge_puzzle(edges, names)
+
+    // A loop that's stuck in that puzzle is a loop of the caller's protected edges.
     proof transfer.edge_terms_agree(edges, by_edge)
     solve.refuse_if_stuck(by_edge)
     fail :pinned_loop(found)

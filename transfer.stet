@@ -82,10 +82,7 @@ pub proof fn edge_orders_agree<N: Key + Owned>(
   require is_naming_of(named, order, names)
   claim promises.is_edge_order(edges, removed, named)
 
-  prove promises.has_no_repeat(named)
-  prove every name in named { promises.is_mentioned(edges, name) }
   prove every arc in puzzle.arcs { order.has(arc.from) and order.has(arc.to) }
-  prove every edge in edges { named.has(edge.from) and named.has(edge.to) }
   prove every i, edge in edges {
     if promises.points_forward(edge, named) { not removed.has(i) }
   }
@@ -182,7 +179,6 @@ pub proof fn edge_loads_agree<N: Key + Owned>(
   claim every packed in packing { promises.is_loop(edges, packed.edges) }
   claim promises.fits_edges(edges, packing)
 
-  loops_agree(edges, puzzle)
   prove every index in 0..edges.size {
     promises.edge_load(packing, index) == bound.load(puzzle, packing, index)
   }
