@@ -10,15 +10,21 @@
 1. Once I remove what the plan says, no loop is left.
 2. I never give up anything needlessly: putting back any one cut brings back the loop shown with it.
 3. Nothing that I protected is cut.
-4. I'm refused over a loop only if that loop is real and nothing on it may be removed.
+4. I'm refused only for a reason that's true. If it's a loop, that loop is real and nothing on it may
+   be removed.
 5. No way of breaking the loops costs less than the lower bound.
 6. The cost that I'm told is the weight of what is removed.
+7. The order has each remaining node once, and every remaining edge points forward in it.
+8. The packing's loops are real, add up to the lower bound, and load nothing removable beyond its
+   weight.
 
 ## Other rules
 - The same input always gives the same plan.
 - Self-loops and parallel edges are allowed. Each parallel edge is cut or kept by itself.
 - Something that weighs 0 is still only cut if it has to be.
-- The weight of anything protected is ignored.
+- The weight of anything protected is ignored, and so is that of a node with a protected edge.
+- If several refusals apply, a repeated node comes first, then an unknown one, `:too_large`,
+  `:too_heavy`, and last a loop.
 - If there's a loop of protected edges, `cut_nodes` gives that as its reason, even if there's also a
   loop of nodes that have to stay.
 - A cut's loop repeats no node, and is short but not always the shortest.

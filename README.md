@@ -47,7 +47,7 @@ An `Edge` has `from` and `to`, and a `Node` has a `name`. Names can be of any ty
 |-|-|
 | `cuts` | What to remove, in the order of the input. Each has an `index` into `edges` or `nodes`, and `restores`, a loop that starts there and would be back if that item alone were put back. |
 | `cost` | The total weight of the cuts. |
-| `order` | The nodes that remain, ordered so that every remaining edge points forward. |
+| `order` | The nodes that remain, once each, ordered so that every remaining edge points forward. In `cut_edges`, the cuts are exactly the edges that don't. |
 | `lower_bound` | No way of breaking the loops costs less. If it equals `cost`, the plan is the best there is. |
 | `packing` | The evidence for that: loops with amounts that add up to the bound, and load nothing removable beyond its weight. |
 
@@ -56,13 +56,26 @@ An `Edge` has `from` and `to`, and a `Node` has a `name`. Names can be of any ty
 | `:protected_loop(steps)` | Every edge of this loop is protected. |
 | `:pinned_loop(steps)` | In `cut_nodes`, every node on this loop has to stay. |
 | `:duplicate_node(index)`, `:unknown_node(index)` | In `cut_nodes`, this node repeats a name, or this edge names a node that isn't listed. |
-| `:too_heavy` | The weights that aren't protected add up to more than an Int holds. |
+| `:too_heavy` | The weights of what may be removed add up to more than an Int holds. |
 | `:too_large` | There are more than 2^30 edges or nodes. |
 
 ## How good, and how fast
-Finding the lightest set is NP-hard, so a plan may not be the lightest. The package builds a greedy ordering, improves it by moving single nodes, and puts back whatever isn't needed. On the small random graphs in the tests, costs and bounds average within 3% of the true minimum. On large random ones the cost is several times the bound, and more if the weights differ by many powers of ten.
+Finding the lightest set is NP-hard, so a plan may not be the lightest. The package builds a greedy ordering, improves it by moving single nodes, and puts back whatever isn't needed.
 
-These are from bench/main.stet, on one core:
+**Nothing limits how far one plan can be from the lightest,** even on a tiny graph. The edges 0→1 (300), 0→3 (2), 3→4 (2), 4→0 (100), 2→4 (200) and 1→2 (1) get a plan that costs 100, where the minimum is 3, and raising the three heavy weights raises the cost with them. So compare `cost` with `lower_bound`, which is 3 there.
+
+Each row here is 1,000 random graphs of 6 to 10 nodes, set against their true minimums by tests/quality.tests. Other graphs may do worse.
+
+| Call | Weights | Plans that are the lightest | Total cost | Worst plan ÷ its minimum | Total bound |
+|-|-|-:|-:|-:|-:|
+| `cut_edges` | All 1 | 96.6% | 1.4% over | 2.0 | 0.4% under |
+| `cut_edges` | 1 to 1,000, spread evenly | 91.9% | 1.7% over | 3.5 | 0.4% under |
+| `cut_edges` | 1 to 1,000, evenly by logarithm | 91.9% | 4.3% over | 61 | 0.2% under |
+| `cut_nodes` | All 1 | 99.7% | 0.2% over | 1.5 | 6.9% under |
+| `cut_nodes` | 1 to 1,000, spread evenly | 92.3% | 2.7% over | 2.0 | 2.9% under |
+| `cut_nodes` | 1 to 1,000, evenly by logarithm | 98.6% | 0.5% over | 1.6 | 0.7% under |
+
+For larger graphs the minimum isn't known, so nor is how much of the gap is the plan's and how much the bound's. With those same weights on 4,000 random edges and 100 or 1,000 nodes, the cost is 1.2 to 3.1 times the bound. Weights that differ by many more powers of ten can widen that. These are from bench/main.stet, on one core:
 
 | Graph | Nodes | Edges | `cut_edges` | Cost ÷ bound | `cut_nodes` | Cost ÷ bound |
 |-|-:|-:|-:|-:|-:|-:|
@@ -79,10 +92,23 @@ The search itself isn't proved. Its answer is **checked on every call**, and a w
 - Each cut's loop is real, starts at that cut, and is broken by no other cut.
 - No protected edge or node is removed, and nor is either end of a protected edge.
 - The cost is the weight of the cuts, and none is listed twice.
+- `order` has each remaining node once and nothing else, and every remaining edge points forward in it. In `cut_edges`, no cut edge does.
 - No way of breaking every loop that respects the protections costs less than the lower bound.
+- The loops in `packing` are real, their amounts add up to the bound, and they load nothing removable beyond its weight.
 - A loop that's given as a reason for refusing is real, and nothing on it may be removed.
 
-The proofs are checked for names that are Ints. The rest is **only tested**, mostly against a model that tries every subset of a small graph:
-- that a call returns, and the checks never panic
-- that plans are light and bounds are close, and that in `cut_edges` no move of one node would lower the cost
-- `order` and `packing` as you receive them, the other refusals (apart from `:too_large`, which no test reaches), `nodes_of` and `names_along`
+These are **proved of the code itself,** and rest on no check of the search:
+- `:duplicate_node`, `:unknown_node`, `:too_heavy` and `:too_large` are only given when the table above says so, and an index points at a node or an edge that's at fault. No plan is returned if one of the first three applies.
+- The packing stays within `packing_limit`.
+- `nodes_of` lists each node that the edges mention once, unprotected and with a weight of 1, and `names_along` lists a loop's nodes in order.
+
+So if your input is well formed, within the limits and has any solution, you aren't refused.
+
+**Where the proofs stop.** They cover calls that return, so they don't rule out a panic or a search that never ends. They're checked for names that are Ints, Texts, or records of a Text and an Int (proved.stet). For another type of name, put a claim on your own function that makes the call.
+
+The rest is **only tested**:
+- That a call returns, with no overflow and no check that panics. Drawn graphs of up to 10 nodes are compared with a model that finds the true minimum, and those of 5 nodes also get weights up to the largest Int. Fixed graphs go up to a million edges (test/large.stet).
+- How light the plans are and how close the bounds, since a heavy plan and an empty packing would keep every rule above. A test fails if a figure for cost or bound in either table above gets worse. The times aren't tested.
+- That in `cut_edges` no move of one node would lower the cost, that no more loops would fit in a full packing, and that no loop repeats a node.
+- That other names give the same answers as Ints, and that the weights which are ignored change nothing.
+- Which refusal you get when several apply, and the order of `nodes_of`.

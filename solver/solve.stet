@@ -13,7 +13,7 @@ pub type Refusal =
   | pinned_loop(Loop)     // Every node on this loop is protected, or has a protected edge.
   | duplicate_node(Size)  // The node at this position has the name of an earlier one.
   | unknown_node(Size)    // The edge at this position names a node that wasn't listed.
-  | too_heavy             // The weights that aren't protected add up to more than an Int holds.
+  | too_heavy             // The weights of what may be removed add up to more than an Int holds.
   | too_large             // There are more than 2^30 edges or nodes.
 
 Refusal is Shown {

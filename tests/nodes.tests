@@ -48,6 +48,15 @@ test "the nodes' weights may add up to the largest Int, and the edges' don't cou
   expect cut_nodes([node("a", most), node("b")], edges) fails :too_heavy
 }
 
+test "a repeated node is the first reason given, then an unknown one, the weights and a loop" {
+  nodes = [node("a"), node("b", Int.max_value()), node("c"), node("a")]
+  edges = [protected("a", "a"), edge("a", "d")]
+  expect cut_nodes(nodes, edges) fails :duplicate_node(3)
+  expect cut_nodes(nodes[..3], edges) fails :unknown_node(1)
+  expect cut_nodes(nodes[..3], edges[..1]) fails :too_heavy
+  expect cut_nodes(nodes[..2], edges[..1]) fails :protected_loop([0])
+}
+
 // The packing fits within the weights, and no other loop would.
 fn check_packing(nodes: [Node<Int>], edges: [Edge<Int>], plan: Plan<Int>) {
   expect plan.lower_bound == plan.packing.sum(packed => packed.amount)
