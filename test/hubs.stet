@@ -1,0 +1,60 @@
+// Runs graphs in which a few nodes have very many edges, and fails if one takes too long. Each
+// needs a second or two, but minutes if the work grows with the square of a node's edges.
+import cyclebreaker { Edge, Plan, Refusal, cut_edges, cut_nodes, nodes_of }
+import tasks
+
+type Problem = too_slow(Text) | not_exact(Text)
+
+Problem is Shown {
+  fn text(self) -> Text {
+    match self {
+      :too_slow(label) => "{label} was stopped for taking too long"
+      :not_exact(label) => "{label} has a cost or a bound that isn't the minimum"
+    }
+  }
+}
+
+// Returns the plan's cost and bound.
+fn in_time(label: Str, solve: fn() -> Plan<Int> fails Refusal) -> (Int, Int) {
+  tasks.isolated(limits: tasks.Limits { cpu: :total(30s) }, () => {
+    plan = solve()
+    (plan.cost, plan.lower_bound)
+  }) catch tasks.StopReport(_) {
+    fail Problem.too_slow(label)
+  }
+}
+
+fn check_exact(label: Str, minimum: Int, solve: fn() -> Plan<Int> fails Refusal) {
+  if in_time(label, solve) != (minimum, minimum) { fail Problem.not_exact(label) }
+}
+
+fn check_rivals() {
+  edges = List.filled_by(1_000_000, at => Edge<Int> { from: at % 2, to: 1 - at % 2 })
+  check_exact("two players with an edge for each match", 500_000, () => cut_edges(edges))
+}
+
+fn check_fan() {
+  var edges: List<Edge<Int>> = [Edge { from: 1, to: 0, weight: 199_999 }]
+  for name in 2..200_002 {
+    edges += [Edge { from: 0, to: name }, Edge { from: name, to: 1 }]
+  }
+
+  check_exact("a heavy edge on many light loops", 199_999, () => cut_edges(edges))
+}
+
+fn check_star() {
+  var edges = List<Edge<Int>>()
+  for name in 1..=200_000 {
+    edges += [Edge { from: 0, to: name }, Edge { from: name, to: 0 }]
+  }
+
+  var nodes = nodes_of(edges)
+  nodes[0].weight = 199_999
+  check_exact("a heavy node on many light loops", 199_999, () => cut_nodes(nodes, edges))
+}
+
+fn main() {
+  check_rivals()
+  check_fan()
+  check_star()
+}
