@@ -41,3 +41,28 @@ pub fn ring(node_count: Size) -> List<Edge<Int>> {
     weight: node_count - node,
   })
 }
+
+// Each of 2 to 4 hubs leads to the next, and to some others. Each such link is about `width`
+// parallel edges, or as many paths through a node of their own, or one edge that weighs as much.
+pub fn bundles(seed: u64, width: Size) -> List<Edge<Int>> {
+  var rng = random.new(seed), edges = List<Edge<Int>>()
+  hub_count = 2 + rng.below(3)
+  for link in 0..hub_count + rng.below(4) {
+    from = link % hub_count
+    to = (from + 1 + if link < hub_count { 0 } else { rng.below(hub_count - 1) }) % hub_count
+    count = width / 2 + rng.below(width)
+    match rng.below(5) {
+      0 => edges.push(Edge { from, to, weight: count })
+      1 | 2 => edges.grow_by(count, Edge { from, to })
+      else => {
+        for _ in 0..count {
+          between = hub_count + edges.size
+          edges += [Edge { from, to: between }, Edge { from: between, to }]
+        }
+      }
+    }
+  }
+
+  if rng.below(2) == 0 { rng.shuffle(edit edges) }
+  edges
+}

@@ -1,7 +1,8 @@
 // Runs graphs in which a few nodes have very many edges, and fails if one takes too long. Each
 // needs a second or two, but minutes if the work grows with the square of a node's edges.
-import cyclebreaker { Edge, Plan, Refusal, cut_edges, cut_nodes, nodes_of }
+import cyclebreaker { Edge, Node, Plan, Refusal, cut_edges, cut_nodes, nodes_of }
 import tasks
+import ../bench/shapes { bundles }
 
 type Problem = too_slow(Text) | not_exact(Text)
 
@@ -53,7 +54,17 @@ fn check_star() {
   check_exact("a heavy node on many light loops", 199_999, () => cut_nodes(nodes, edges))
 }
 
+// The hubs are heavy, or else the node mode would just remove one.
+fn check_drawn(seed: u64) {
+  edges = bundles(seed, 50_000)
+  nodes =
+    nodes_of(edges).map(node => Node { ..node, weight: if node.name < 4 { 50_000 } else { 1 } })
+  _ = in_time("graph {seed} by edge", () => cut_edges(edges))
+  _ = in_time("graph {seed} by node", () => cut_nodes(nodes, edges))
+}
+
 fn main() {
+  for seed in 0..12 { check_drawn(u64(seed)) }
   check_rivals()
   check_fan()
   check_star()
