@@ -84,6 +84,8 @@ For larger graphs the minimum isn't known, so nor is how much of the gap is the 
 | Random | 10,000 | 50,000 | 0.5 s | 2.4 | 0.2 s | 3.4 |
 | Random | 100,000 | 300,000 | 8 s | 3.3 | 4 s | 4.6 |
 
+A node with more than 512 edges in or out is searched a part at a time, which keeps it fast but can miss a shorter loop and so lower the bound.
+
 Each cut takes a search, and its loop is listed in full, so many cuts with very long loops take time and memory to match. The packing stops once its loops have 20 million edges between them, which leaves the bound true but weaker. Both calls take a `packing_limit` to change that, and 0 skips the packing.
 
 ## What's proved, and what's tested
@@ -108,7 +110,7 @@ So if your input is well formed, within the limits and has any solution, you are
 
 The rest is **only tested**:
 - That a call returns, with no overflow and no check that panics. Drawn graphs of up to 10 nodes are compared with a model that finds the true minimum, and those of 5 nodes also get weights up to the largest Int. Fixed graphs go up to a million edges (test/large.stet).
-- How light the plans are and how close the bounds, since a heavy plan and an empty packing would keep every rule above. A test fails if a figure for cost or bound in either table above gets worse. The times aren't tested.
+- How light the plans are and how close the bounds, since a heavy plan and an empty packing would keep every rule above. A test fails if a figure for cost or bound in either table above gets worse. The times aren't tested, except that graphs with huge hubs have 30 seconds each (test/hubs.stet).
 - That in `cut_edges` no move of one node would lower the cost, that no more loops would fit in a full packing, and that no loop repeats a node.
 - That other names give the same answers as Ints, and that the weights which are ignored change nothing.
 - Which refusal you get when several apply, and the order of `nodes_of`.

@@ -2,7 +2,7 @@
 import ./lineup { Lineup }
 import ./links { Links }
 import ./puzzle { Loop, Puzzle }
-import ./search { Search }
+import ./search { Search, Start }
 
 // Every link that's left after the removals points forward in the lineup.
 pub data Draft {
@@ -58,24 +58,32 @@ fn Draft.make_room(
   origin = puzzle.origin_of(item)
   if puzzle.mode is :nodes { @move_behind_sources(links, origin) }
 
-  steps = links.first_steps(puzzle, item).filter(step => not @is_removed[step.item(puzzle.mode)])
-  earliest = try steps.min_by(step => @lineup.rank(step.node))
-  low = @lineup.rank(earliest.node)
+  earliest = try @earliest_target(puzzle, links, item)
+  low = @lineup.rank(earliest)
   high = @lineup.rank(origin)
   if high < low { return none }
 
   // All the other edges point forward, so a way back to the origin stays between those two ranks.
-  outcome = search.find_loop(puzzle, links, origin, steps, link => {
+  outcome = search.find_loop(puzzle, links, Start.at(puzzle, item), link => {
     low <= @lineup.rank(link.node) <= high and not @is_removed[link.item(puzzle.mode)]
   })
 
   match take outcome {
     :found(reason) => return reason
     :dead_end(nodes) => @lineup.move_all_after(nodes, origin)
-    :no_way_in(nodes) => @lineup.move_all_after(nodes, @lineup.before(earliest.node))
+    :no_way_in(nodes) => @lineup.move_all_after(nodes, @lineup.before(earliest))
   }
 
   none
+}
+
+// Of the nodes that remain and that an item leads to, the first in the lineup.
+fn Draft.earliest_target(self, puzzle: Puzzle, links: Links, item: Size) -> Size? {
+  if puzzle.mode is :edges { return puzzle.arcs[item].to }
+
+  targets = links.outgoing.of(item).filter(link => not @is_removed[link.node])
+  earliest = try targets.min_by(link => @lineup.rank(link.node))
+  earliest.node
 }
 
 // Moves a node so that all the edges that still come into it point forward.

@@ -9,7 +9,7 @@ pub const max_count = 1 << 30
 // An edge, and the node at its far end.
 pub data Link { node: u32, edge: u32 }
 
-// A list of links for each node, stored end to end.
+// A list of links for each node, in the order of their edges, stored end to end.
 pub type Rows { starts: List<u32>, links: List<Link> }
 
 pub data Links {
@@ -33,14 +33,6 @@ pub fn Links.new(puzzle: Puzzle, is_included: fn(Size) -> Bool) -> Links {
     outgoing: Rows(puzzle.node_count, edges, edge => arcs[edge].from, edge => arcs[edge].to),
     incoming: Rows(puzzle.node_count, edges, edge => arcs[edge].to, edge => arcs[edge].from),
     components,
-  }
-}
-
-// The links that an item's loops begin with.
-pub fn Links.first_steps(self, puzzle: Puzzle, item: Size) -> List<Link> {
-  match puzzle.mode {
-    :edges => [Link { node: u32(puzzle.arcs[item].to), edge: u32(item) }]
-    :nodes => copy @outgoing.of(item)
   }
 }
 

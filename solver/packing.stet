@@ -2,7 +2,7 @@
 // up to no more than its weight. Whoever breaks every loop pays for every amount at least once.
 import ./links { Links }
 import ./puzzle { Cut, Loop, PackedLoop, Puzzle }
-import ./search { Search }
+import ./search { Search, Start }
 
 type Packer {
   // How much of each item's weight no loop has taken yet. A protected item never runs out.
@@ -42,14 +42,12 @@ pub fn pack_loops(puzzle: Puzzle, links: Links, cuts: [Cut], limit: Size) -> Lis
   packing
 }
 
-// Returns a shortest loop through this item on which every item has weight to spare.
+// Returns a short loop through this item on which every item has weight to spare.
 fn Packer.loop_through(edit self, puzzle: Puzzle, links: Links, item: Size) -> Loop? {
   if @spare[item] == 0 { return none }
 
-  origin = puzzle.origin_of(item)
-  region = @regions[origin]
-  steps = links.first_steps(puzzle, item)
-  outcome = @search.find_loop(puzzle, links, origin, steps, link => {
+  region = @regions[puzzle.origin_of(item)]
+  outcome = @search.find_loop(puzzle, links, Start.at(puzzle, item), link => {
     @spare[link.item(puzzle.mode)] > 0 and @regions[link.node] == region
   })
 
