@@ -1,7 +1,7 @@
 // The rules alone would let the cuts be heavy and the bound be 0. These tests hold both to what was
 // measured, with no slack, since the same input always gives the same plan. README.md quotes these
 // figures, so when the search improves, record the new ones in both places.
-import cyclebreaker { Edge, Plan, cut_edges, cut_nodes }
+import cyclebreaker { Edge, Node, Plan, Weight, cut_edges, cut_nodes }
 import random
 import ./graphs { Graph, Spread }
 import ./model
@@ -74,9 +74,22 @@ test "on 4,000 edges, plans are no heavier than they were, and bounds no lower" 
   expect plan.cost <= cost and plan.lower_bound >= bound
 }
 
-// Two loops share the edge 4 -> 0. Cutting the lightest edge of each would cost 3, but the search
-// cuts the shared one, however heavy, since no move of a single node gets away from that.
-test "where a plan costs many times the minimum, its bound shows that" {
+// In the next three graphs, no move of a single node gets from the heavy cut to the light ones.
+test "a lone loop loses its lightest edge" {
+  weights: List<Weight> = [1, 500, 100, 1_000]
+  ring = List.filled_by(4, from => Edge<Int> { from, to: (from + 1) % 4, weight: weights[from] })
+  expect cut_edges(ring).cost == 1
+}
+
+test "a ring loses its lightest node, even if another's edges are repeated" {
+  weights: List<Weight> = [100, 1_000, 1, 1_000]
+  nodes = List.filled_by(4, name => Node<Int> { name, weight: weights[name] })
+  var edges = List.filled_by(4, from => Edge<Int> { from, to: (from + 1) % 4 })
+  edges += List.filled(10, edges[0]) + List.filled(10, edges[3])
+  expect cut_nodes(nodes, edges).cost == 1
+}
+
+test "two loops each lose a light edge, rather than the heavy one that they share" {
   heavy: Size = each(100, 1_000_000)
   edges: List<Edge<Int>> = [
     Edge { from: 0, to: 1, weight: 3 * heavy },
@@ -89,5 +102,5 @@ test "where a plan costs many times the minimum, its bound shows that" {
 
   plan = cut_edges(edges)
   expect model.least_edge_cost(edges) == 3
-  expect plan.cost <= heavy and plan.lower_bound == 3
+  expect plan.cost == 3 and plan.lower_bound == 3
 }
