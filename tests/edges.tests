@@ -117,6 +117,7 @@ fn check_against_model(edges: [Edge<Int>]) {
 
   expect minimum is some(least) and plan.lower_bound <= least <= plan.cost
   check_packing(edges, plan)
+  expect model.is_near_its_bound(plan)
 
   names = Set.of(edges.flat_map(edge => [edge.from, edge.to]))
   expect plan.order.sorted() == names.keys().sorted()

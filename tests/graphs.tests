@@ -34,6 +34,9 @@ pub fn small_tangle(edit rng: random.Rng, spread: Spread) -> Graph {
   tangle(edit rng, node_count, edge_count, spread)
 }
 
+// Weights from 0 to 2^40, so that one wrong cut can outweigh all the right ones.
+pub fn wild_weight(edit rng: random.Rng) -> Weight { rng.below(1 << rng.below(41)) }
+
 // A small tangle in which about one node in ten is protected, and one edge in twenty.
 pub fn protected_tangle(seed: u64, spread: Spread) -> Graph {
   var rng = random.new(seed)

@@ -1,5 +1,5 @@
 // Slow, obvious versions of the spec's words, which share no code with the package.
-import cyclebreaker { Edge, Loop, Node, Weight }
+import cyclebreaker { Edge, Loop, Node, Plan, Weight }
 
 // With so few nodes, generated graphs are full of loops, self-loops and parallel edges.
 pub type Name = Int where 0 <= it < 5
@@ -42,6 +42,12 @@ pub fn is_loop(edges: [Edge<Int>], steps: Loop) -> Bool {
   }
 
   not steps.is_empty() and Set.of(steps.map(step => edges[step].from)).size == steps.size
+}
+
+// The cost is at most the bound times the length of the longest packed loop, whatever the weights.
+pub fn is_near_its_bound(plan: Plan<Int>) -> Bool {
+  longest = plan.packing.map(packed => packed.edges.size).max() else 0
+  plan.cost <= i128(plan.lower_bound) * longest
 }
 
 pub fn without_edges(edges: [Edge<Int>], removed: [Size]) -> List<Edge<Int>> {

@@ -113,6 +113,7 @@ fn check_against_model(nodes: [Node<Int>], edges: [Edge<Int>]) {
   expect model.least_node_cost(nodes, edges) is some(least)
     and plan.lower_bound <= least <= plan.cost
   check_packing(nodes, edges, plan)
+  expect model.is_near_its_bound(plan)
 
   expect (plan.order + removed.map(index => Int(index))).sorted() == nodes.map(node => node.name)
   expect left.all(edge => model.points_forward(edge, plan.order))

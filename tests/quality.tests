@@ -104,3 +104,40 @@ test "two loops each lose a light edge, rather than the heavy one that they shar
   expect model.least_edge_cost(edges) == 3
   expect plan.cost == 3 and plan.lower_bound == 3
 }
+
+test "however much the weights differ, the cost is within a loop's length of the bound" (
+  seed: u64,
+) {
+  var rng = random.new(seed)
+  node_count = 4 + rng.below(40)
+  var graph = graphs.tangle(edit rng, node_count, node_count + rng.below(2 * node_count), :equal)
+  for edit node in graph.nodes { node.weight = graphs.wild_weight(edit rng) }
+  for edit edge in graph.edges { edge.weight = graphs.wild_weight(edit rng) }
+  for mode in Mode.all { expect model.is_near_its_bound(mode.plan(graph)) }
+}
+
+// The loops all pass through the protected node 0, and share nothing else.
+test "loops that share nothing removable each lose their lightest part" (seed: u64) {
+  var rng = random.new(seed), by_edge = 0, by_node = 0
+  var graph = Graph { nodes: [Node { name: 0, is_protected: true }], edges: [] }
+  for _ in 0..1 + rng.below(5) {
+    nodes = List.filled_by(1 + rng.below(8), at => Node<Int> {
+      name: graph.nodes.size + at,
+      weight: graphs.wild_weight(edit rng),
+    })
+
+    edges = List.filled_by(nodes.size + 1, at => Edge<Int> {
+      from: nodes.get(at - 1)?.name else 0,
+      to: nodes.get(at)?.name else 0,
+      weight: graphs.wild_weight(edit rng),
+    })
+
+    by_node += nodes.map(node => node.weight).min() else panic("a loop has a node")
+    by_edge += edges.map(edge => edge.weight).min() else panic("a loop has an edge")
+    graph.nodes += nodes
+    graph.edges += edges
+  }
+
+  rng.shuffle(edit graph.edges)
+  expect Mode.edges.plan(graph).cost == by_edge and Mode.nodes.plan(graph).cost == by_node
+}
