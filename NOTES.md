@@ -20,6 +20,7 @@
 
 ## Other rules
 - The same input always gives the same plan.
+- A different `packing_limit` may give different cuts, but never heavier ones than a limit of 0.
 - Self-loops and parallel edges are allowed. Each parallel edge is cut or kept by itself.
 - Something that weighs 0 is still only cut if it has to be.
 - The weight of anything protected is ignored, and so is that of a node with a protected edge.

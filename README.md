@@ -60,33 +60,33 @@ An `Edge` has `from` and `to`, and a `Node` has a `name`. Names can be of any ty
 | `:too_large` | There are more than 2^30 edges or nodes. |
 
 ## How good, and how fast
-Finding the lightest set is NP-hard, so a plan may not be the lightest. The package builds a greedy ordering, improves it by moving single nodes, and puts back whatever isn't needed.
+Finding the lightest set is NP-hard, so a plan may not be the lightest. The package builds a greedy ordering, improves it by moving single nodes, and puts back whatever isn't needed. It then tries cutting what the packing has used up instead, and keeps that wherever it's lighter.
 
-**Nothing limits how far one plan can be from the lightest,** even on a tiny graph. The edges 0→1 (300), 0→3 (2), 3→4 (2), 4→0 (100), 2→4 (200) and 1→2 (1) get a plan that costs 100, where the minimum is 3, and raising the three heavy weights raises the cost with them. So compare `cost` with `lower_bound`, which is 3 there.
+If the packing isn't stopped by its limit, the cost is at most `lower_bound` times the length of the longest loop in `packing`, whatever the weights. That's loose where loops are long, so compare `cost` with `lower_bound` itself.
 
 Each row here is 1,000 random graphs of 6 to 10 nodes, set against their true minimums by tests/quality.tests. Other graphs may do worse.
 
 | Call | Weights | Plans that are the lightest | Total cost | Worst plan ÷ its minimum | Total bound |
 |-|-|-:|-:|-:|-:|
-| `cut_edges` | All 1 | 96.6% | 1.4% over | 2.0 | 0.4% under |
-| `cut_edges` | 1 to 1,000, spread evenly | 91.9% | 1.7% over | 3.5 | 0.4% under |
-| `cut_edges` | 1 to 1,000, evenly by logarithm | 91.9% | 4.3% over | 61 | 0.2% under |
-| `cut_nodes` | All 1 | 99.7% | 0.2% over | 1.5 | 6.9% under |
-| `cut_nodes` | 1 to 1,000, spread evenly | 92.3% | 2.7% over | 2.0 | 2.9% under |
-| `cut_nodes` | 1 to 1,000, evenly by logarithm | 98.6% | 0.5% over | 1.6 | 0.7% under |
+| `cut_edges` | All 1 | 99.4% | 0.3% over | 1.34 | 0.4% under |
+| `cut_edges` | 1 to 1,000, spread evenly | 99.4% | 0.06% over | 1.09 | 0.4% under |
+| `cut_edges` | 1 to 1,000, evenly by logarithm | 99.8% | 0.01% over | 1.04 | 0.2% under |
+| `cut_nodes` | All 1 | 100% | Equal | 1.00 | 6.9% under |
+| `cut_nodes` | 1 to 1,000, spread evenly | 98.1% | 0.6% over | 1.40 | 2.9% under |
+| `cut_nodes` | 1 to 1,000, evenly by logarithm | 99.9% | 0.3% over | 1.43 | 0.7% under |
 
-For larger graphs the minimum isn't known, so nor is how much of the gap is the plan's and how much the bound's. With those same weights on 4,000 random edges and 100 or 1,000 nodes, the cost is 1.2 to 3.1 times the bound. Weights that differ by many more powers of ten can widen that. These are from bench/main.stet, on one core:
+For larger graphs the minimum isn't known, so nor is how much of the gap is the plan's and how much the bound's. With those same weights on 4,000 random edges and 100 or 1,000 nodes, the cost is 1.2 to 2.3 times the bound. These are from bench/main.stet, on one core:
 
 | Graph | Nodes | Edges | `cut_edges` | Cost ÷ bound | `cut_nodes` | Cost ÷ bound |
 |-|-:|-:|-:|-:|-:|-:|
-| A dense ranking | 500 | 125,000 | 0.8 s | 1.3 | 0.04 s | 1.4 |
-| Layers, with 2% of the edges backward | 200,000 | 1,000,000 | 2 s | 1.4 | 1.3 s | 1.2 |
-| Random | 10,000 | 50,000 | 0.5 s | 2.4 | 0.2 s | 3.4 |
-| Random | 100,000 | 300,000 | 8 s | 3.3 | 4 s | 4.6 |
+| A dense ranking | 500 | 125,000 | 1.3 s | 1.3 | 0.07 s | 1.4 |
+| Layers, with 2% of the edges backward | 200,000 | 1,000,000 | 3 s | 1.1 | 1.7 s | 1.1 |
+| Random | 10,000 | 50,000 | 0.7 s | 2.2 | 0.4 s | 3.4 |
+| Random | 100,000 | 300,000 | 14 s | 2.8 | 8 s | 4.6 |
 
 A node with more than 512 edges in or out is searched a part at a time, which keeps it fast but can miss a shorter loop and so lower the bound.
 
-Each cut takes a search, and its loop is listed in full, so many cuts with very long loops take time and memory to match. The packing stops once its loops have 20 million edges between them, which leaves the bound true but weaker. Both calls take a `packing_limit` to change that, and 0 skips the packing.
+Each cut takes a search, and its loop is listed in full, so many cuts with very long loops take time and memory to match. The packing stops once its loops have 20 million edges between them, which leaves the bound true but weaker, and may leave the plan heavier. Both calls take a `packing_limit` to change that. 0 skips the packing, and then nothing limits how far the plan can be from the lightest.
 
 ## What's proved, and what's tested
 The search itself isn't proved. Its answer is **checked on every call**, and a wrong one would panic. What's **proved** is that an answer which passes those checks keeps these rules, in both modes and in terms of your own edges and nodes (promises.stet defines the terms):
@@ -110,7 +110,7 @@ So if your input is well formed, within the limits and has any solution, you are
 
 The rest is **only tested**:
 - That a call returns, with no overflow and no check that panics. Drawn graphs of up to 10 nodes are compared with a model that finds the true minimum, and those of 5 nodes also get weights up to the largest Int. Fixed graphs go up to a million edges (test/large.stet).
-- How light the plans are and how close the bounds, since a heavy plan and an empty packing would keep every rule above. A test fails if a figure for cost or bound in either table above gets worse. The times aren't tested, except that graphs with huge hubs have 30 seconds each (test/hubs.stet).
+- How light the plans are and how close the bounds, since a heavy plan and an empty packing would keep every rule above. Drawn graphs test the limit on the cost that's given above, and that loops which share nothing removable get the lightest plan. A test fails if a figure for cost or bound in either table above gets worse. The times aren't tested, except that graphs with huge hubs have 30 seconds each (test/hubs.stet).
 - That in `cut_edges` no move of one node would lower the cost, that no more loops would fit in a full packing, and that no loop repeats a node.
 - That other names give the same answers as Ints, and that the weights which are ignored change nothing.
 - Which refusal you get when several apply, and the order of `nodes_of`.

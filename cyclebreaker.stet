@@ -25,7 +25,7 @@ pub data Node<N: Owned> { name: N, weight: Weight = 1, is_protected: Bool = fals
 
 // The most edges that a packing's loops may have between them, at 8 bytes each. A full packing can
 // grow with the square of the graph. One that stops early gives a lower bound that's still true but
-// further from the cost, and the cuts are the same.
+// further from the cost. The packing also points to lighter cuts, so the plan may be heavier too.
 pub const default_packing_limit = 20_000_000
 
 // Chooses edges to remove. Each cut's `index` is a position in `edges`.

@@ -1,7 +1,7 @@
 // A set of cuts that leaves no loop, and the step that puts back the ones that aren't needed.
 import ./lineup { Lineup }
 import ./links { Links }
-import ./puzzle { Loop, Puzzle }
+import ./puzzle { Cut, Loop, Puzzle }
 import ./search { Search, Start }
 
 // Every link that's left after the removals points forward in the lineup.
@@ -25,12 +25,25 @@ pub fn Draft.removed_items(self) -> List<Size> {
   List.filled_by(@is_removed.size, item => Size(item)).filter(item => @is_removed[item])
 }
 
+pub fn Draft.cost(self, puzzle: Puzzle) -> Int {
+  @removed_items().sum(item => puzzle.items[item].weight)
+}
+
+pub fn Draft.cuts(self) -> List<Cut> {
+  @removed_items().map(index => Cut { index, restores: @reasons[index] })
+}
+
 // Puts back each item that brings no loop with it, heaviest first, and finds a reason for each of
 // the rest. Putting one back breaks no other's reason, so one pass is enough. Returns whether any
 // was put back.
 pub fn Draft.put_back_needless(edit self, puzzle: Puzzle, links: Links) -> Bool {
+  @put_back(puzzle, links, @removed_items().sorted_by(item => -puzzle.items[item].weight))
+}
+
+// The same, for just these removed items and in this order.
+pub fn Draft.put_back(edit self, puzzle: Puzzle, links: Links, items: [Size]) -> Bool {
   var search = Search(puzzle.node_count), has_changed = false
-  for item in @removed_items().sorted_by(item => -puzzle.items[item].weight) {
+  for item in items {
     @is_removed[item] = false
     if not @is_intact(puzzle, @reasons[item]) {
       @reasons[item] = @make_room(puzzle, links, edit search, item) else []

@@ -15,7 +15,12 @@ type Candidate { is_free: Bool, balance: Int, node: Size }
 // Chooses the edges to cut. The protected edges must have no loop.
 pub fn choose_cuts(puzzle: Puzzle, links: Links) -> Draft {
   var draft = Draft(puzzle, greedy_order(puzzle, links))
+  settle(puzzle, links, edit draft)
+  draft
+}
 
+// Lightens a draft until no move helps and every cut is needed.
+pub fn settle(puzzle: Puzzle, links: Links, edit draft: Draft) {
   // Putting an edge back reorders the nodes, which may open up more moves.
   loop {
     improve(puzzle, links, edit draft.lineup)
@@ -25,7 +30,7 @@ pub fn choose_cuts(puzzle: Puzzle, links: Links) -> Draft {
       }
     }
 
-    if not draft.put_back_needless(puzzle, links) { return draft }
+    if not draft.put_back_needless(puzzle, links) { return }
   }
 }
 

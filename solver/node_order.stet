@@ -17,16 +17,18 @@ type Candidate { fate: Fate, score: F64, node: Size }
 pub fn choose_cuts(puzzle: Puzzle, links: Links) -> Draft {
   var draft = greedy_draft(puzzle, links)
   _ = draft.put_back_needless(puzzle, links)
-  loop {
-    before = cost_of(puzzle, draft)
-    improve(puzzle, links, edit draft)
-    _ = draft.put_back_needless(puzzle, links)
-    if cost_of(puzzle, draft) >= before { return draft }
-  }
+  settle(puzzle, links, edit draft)
+  draft
 }
 
-fn cost_of(puzzle: Puzzle, draft: Draft) -> Int {
-  draft.removed_items().sum(node => puzzle.items[node].weight)
+// Lightens a draft until a round of moves gains nothing. Every cut is then needed.
+pub fn settle(puzzle: Puzzle, links: Links, edit draft: Draft) {
+  loop {
+    before = draft.cost(puzzle)
+    improve(puzzle, links, edit draft)
+    _ = draft.put_back_needless(puzzle, links)
+    if draft.cost(puzzle) >= before { return }
+  }
 }
 
 // A node that nothing leaves goes to the back, and one that nothing enters goes to the front. When

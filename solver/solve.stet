@@ -4,7 +4,8 @@ import ./edge_order
 import ./links { Links, max_count }
 import ./node_order
 import ./packing { pack_loops }
-import ./puzzle { Cut, Loop, Plan, Puzzle }
+import ./puzzle { Loop, Plan, Puzzle }
+import ./recut
 import ./search
 import ./verify
 
@@ -64,21 +65,25 @@ fn propose(puzzle: Puzzle, packing_limit: Size) -> Plan<Size> {
   claim result.packing.sum(packed => packed.edges.size) <= packing_limit
 
   links = Links(puzzle, _ => true)
-  draft = match puzzle.mode {
+  var draft = match puzzle.mode {
     :edges => edge_order.choose_cuts(puzzle, links)
     :nodes => node_order.choose_cuts(puzzle, links)
   }
 
-  cuts = draft.removed_items().map(index => Cut { index, restores: draft.reasons[index] })
-  packing = pack_loops(puzzle, links, cuts, packing_limit)
+  packing = pack_loops(puzzle, links, draft.cuts(), packing_limit)
+  if recut.lighten(puzzle, links, packing, edit draft) {
+    match puzzle.mode {
+      :edges => edge_order.settle(puzzle, links, edit draft)
+      :nodes => node_order.settle(puzzle, links, edit draft)
+    }
+  }
 
   // The lineup is only right within each component, since the links leave out the other edges.
   var order = draft.lineup.nodes().sorted_by(node => -Int(links.components[node]))
   if puzzle.mode is :nodes { order.retain(node => not draft.is_removed[node]) }
 
-  cost = cuts.sum(cut => puzzle.items[cut.index].weight)
   lower_bound = packing.sum(packed => packed.amount)
-  Plan { cuts, cost, lower_bound, packing, order }
+  Plan { cuts: draft.cuts(), cost: draft.cost(puzzle), lower_bound, packing, order }
 }
 
 // Fails if there's a loop on which nothing may be removed.

@@ -33,19 +33,19 @@ fn main() {
   check(
     "layers",
     layers(200_000, 1_000_000),
-    Figures { cost: 54_472, bound: 38_783 },
-    Figures { cost: 6_018, bound: 4_982 },
+    Figures { cost: 41_794, bound: 38_783 },
+    Figures { cost: 5_454, bound: 4_982 },
   )
   check(
     "tangle",
     tangle(10_000, 50_000, 100),
-    Figures { cost: 336_186, bound: 142_234 },
+    Figures { cost: 315_455, bound: 142_234 },
     Figures { cost: 2_950, bound: 860 },
   )
   check(
     "large tangle",
     tangle(100_000, 300_000, 100),
-    Figures { cost: 976_595, bound: 294_026 },
+    Figures { cost: 829_664, bound: 294_026 },
     Figures { cost: 14_406, bound: 3_108 },
   )
 }

@@ -55,7 +55,7 @@ test "loops that share nothing each add to the bound" {
   expect plan.packing.map(packed => (packed.edges, packed.amount)) == [([0, 1], 3), ([3, 2], 4)]
 }
 
-test "the packing stops at its limit, which weakens the bound and leaves the cuts alone" {
+test "the packing stops at its limit, which weakens the bound" {
   edges = [edge("a", "b", 3), edge("b", "a", 7), edge("b", "c", 9), edge("c", "b", 4)]
   (packing_limit, bound) = each((0, 0), (3, 3), (4, 7))
   plan = cut_edges(edges, packing_limit)

@@ -28,12 +28,12 @@ fn Mode.minimum(self, graph: Graph) -> Int {
 // highest cost of one plan, in percent of its minimum.
 table Small | mode: Mode | spread: Spread | minimum: Int | cost: Int | bound: Int | lightest: Int
     | worst: Int {
-  equal_edges       | :edges | :equal       | 2_646   | 2_683   | 2_635   | 966 | 200
-  even_edges        | :edges | :even        | 976_980 | 993_632 | 973_013 | 919 | 355
-  logarithmic_edges | :edges | :logarithmic | 121_578 | 126_776 | 121_389 | 919 | 6_100
-  equal_nodes       | :nodes | :equal       | 1_613   | 1_616   | 1_501   | 997 | 150
-  even_nodes        | :nodes | :even        | 564_579 | 579_713 | 548_370 | 923 | 202
-  logarithmic_nodes | :nodes | :logarithmic | 72_862  | 73_236  | 72_344  | 986 | 156
+  equal_edges       | :edges | :equal       | 2_646   | 2_653   | 2_635   | 994   | 134
+  even_edges        | :edges | :even        | 976_980 | 977_598 | 973_013 | 994   | 109
+  logarithmic_edges | :edges | :logarithmic | 121_578 | 121_588 | 121_389 | 998   | 104
+  equal_nodes       | :nodes | :equal       | 1_613   | 1_613   | 1_501   | 1_000 | 100
+  even_nodes        | :nodes | :even        | 564_579 | 568_155 | 548_370 | 981   | 140
+  logarithmic_nodes | :nodes | :logarithmic | 72_862  | 73_069  | 72_344  | 999   | 143
 }
 
 test "on 6 to 10 nodes, plans and bounds are as near the true minimum as they were" {
@@ -58,8 +58,8 @@ test "on 6 to 10 nodes, plans and bounds are as near the true minimum as they we
 // One graph of 4,000 edges for each row, and its cost and bound in each mode.
 table Medium         | node_count: Size | spread: Spread | edges: (Int, Int)  | nodes: (Int, Int) {
   sparse_equal       | 1_000            | :equal         | (598, 302)         | (233, 102)
-  sparse_even        | 1_000            | :even          | (212_565, 113_141) | (80_968, 41_492)
-  sparse_logarithmic | 1_000            | :logarithmic   | (22_848, 7_385)    | (5_215, 3_262)
+  sparse_even        | 1_000            | :even          | (192_833, 113_141) | (77_401, 41_492)
+  sparse_logarithmic | 1_000            | :logarithmic   | (12_870, 7_385)    | (4_820, 3_262)
   dense_equal        | 100              | :equal         | (1_518, 1_270)     | (86, 47)
   dense_even         | 100              | :even          | (706_499, 592_210) | (40_380, 24_252)
   dense_logarithmic  | 100              | :logarithmic   | (159_897, 123_706) | (10_106, 7_061)
@@ -140,4 +140,16 @@ test "loops that share nothing removable each lose their lightest part" (seed: u
 
   rng.shuffle(edit graph.edges)
   expect Mode.edges.plan(graph).cost == by_edge and Mode.nodes.plan(graph).cost == by_node
+}
+
+test "a packing that stops early still gives a plan, no heavier than with none" (
+  seed: u64,
+  spread: Spread,
+  limit: u8,
+) {
+  var rng = random.new(seed)
+  graph = graphs.tangle(edit rng, 20, 60, spread)
+  expect cut_edges(graph.edges, limit).cost <= cut_edges(graph.edges, 0).cost
+  expect cut_nodes(graph.nodes, graph.edges, limit).cost
+    <= cut_nodes(graph.nodes, graph.edges, 0).cost
 }

@@ -1,0 +1,57 @@
+// A second try at the cuts, among the items whose whole weight the packing has used up.
+//
+// Moving single nodes can't trade a heavy cut for light ones that are far from it. But a full
+// packing uses up an item on every loop, and all those items together weigh no more than the lower
+// bound times the length of its longest loop.
+import ./draft { Draft }
+import ./lineup { Lineup }
+import ./links { Links }
+import ./puzzle { PackedLoop, Puzzle }
+
+// Changes the draft in each component where the second try is lighter, and returns whether it did.
+pub fn lighten(puzzle: Puzzle, links: Links, packing: [PackedLoop], edit draft: Draft) -> Bool {
+  if draft.cost(puzzle) == packing.sum(packed => packed.amount) { return false }
+
+  other = second_try(puzzle, links, packing, draft)
+  var savings = List.filled(puzzle.node_count, 0)
+  for index, item in puzzle.items {
+    edit saving = savings[links.components[puzzle.origin_of(index)]]
+    if draft.is_removed[index] { saving += item.weight }
+    if other.is_removed[index] { saving -= item.weight }
+  }
+
+  is_lighter = links.components.map(component => savings[component] > 0)
+  if not is_lighter.has(true) { return false }
+
+  // No link joins two components, so each can have its order and its cuts from either draft.
+  unchanged = draft.lineup.nodes().filter(node => not is_lighter[node])
+  draft.lineup = Lineup(unchanged + other.lineup.nodes().filter(node => is_lighter[node]))
+  for item in 0..puzzle.items.size {
+    if not is_lighter[puzzle.origin_of(item)] { continue }
+    draft.is_removed[item] = other.is_removed[item]
+    draft.reasons[item] = other.reasons[item]
+  }
+
+  true
+}
+
+// Removes all that's used up as well, and then puts back what it can, starting with the cuts that
+// aren't. None of those stays removed, unless the packing stopped early.
+fn second_try(puzzle: Puzzle, links: Links, packing: [PackedLoop], take draft: Draft) -> Draft {
+  var spare = puzzle.items.map(item => Int(item.weight))
+  for packed in packing {
+    for edge in packed.edges { spare[puzzle.item_of(edge)] -= packed.amount }
+  }
+
+  // Going by the links leaves out whatever is on no loop.
+  for node in 0..puzzle.node_count {
+    for link in links.outgoing.of(node) {
+      item = puzzle.item_of(link.edge)
+      if spare[item] == 0 and not puzzle.items[item].is_protected { draft.is_removed[item] = true }
+    }
+  }
+
+  items = draft.removed_items().sorted_by(item => (spare[item] == 0, -puzzle.items[item].weight))
+  _ = draft.put_back(puzzle, links, items)
+  draft
+}
