@@ -4,7 +4,14 @@
 - **May a node be removed if a protected edge touches it?** The spec says that protected edges are
   never cut, and removing a node takes its edges along. So both ends of a protected edge stay. The
   node mode therefore has a second reason to refuse: a loop on which every node has to stay, though
-  not all of its own edges are protected.
+  not all of its own edges are protected. That holds even if the protected edge is on no loop. The
+  alternative is that only a node's own `is_protected` keeps it.
+- **Must every cut's loop be listed in the plan?** The spec says so, and it is. But many cuts with
+  long loops then take memory that grows with the square of the graph: 1 GB for a protected chain of
+  8,000 tasks that each lead back to the first. The alternative is to find a cut's loop on request.
+- **May the search stop early to save time?** The spec sets no limit, so it goes on while it gains
+  anything, and some graphs take over a minute (README.md). The alternative is a limit on effort,
+  which would give heavier plans or lower bounds on those.
 
 ## Rules that must always hold
 1. Once I remove what the plan says, no loop is left.

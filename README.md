@@ -84,9 +84,11 @@ For larger graphs the minimum isn't known, so nor is how much of the gap is the 
 | Random | 10,000 | 50,000 | 0.7 s | 2.2 | 0.4 s | 3.4 |
 | Random | 100,000 | 300,000 | 14 s | 2.8 | 8 s | 4.6 |
 
+Some graphs of that size take over a minute. `cut_nodes` takes 80 s on a grid of 100,000 nodes whose rows and columns are rings, since each round of moves gains little. `cut_edges` takes 70 s on 300,000 random edges with weights up to 2^39, mostly to pack loops.
+
 A node with more than 512 edges in or out is searched a part at a time, which keeps it fast but can miss a shorter loop and so lower the bound.
 
-Each cut takes a search, and its loop is listed in full, so many cuts with very long loops take time and memory to match. The packing stops once its loops have 20 million edges between them, which leaves the bound true but weaker, and may leave the plan heavier. Both calls take a `packing_limit` to change that. 0 skips the packing, and then nothing limits how far the plan can be from the lightest.
+Each cut takes a search, and its loop is listed in full, so many cuts with very long loops take time and memory to match: 8,000 cuts whose loops average 4,000 edges take 1 GB. The packing stops once its loops have 20 million edges between them, which leaves the bound true but weaker, and may leave the plan heavier. Both calls take a `packing_limit` to change that. 0 skips the packing, and then nothing limits how far the plan can be from the lightest.
 
 ## What's proved, and what's tested
 The search itself isn't proved. Its answer is **checked on every call**, and a wrong one would panic. What's **proved** is that an answer which passes those checks keeps these rules, in both modes and in terms of your own edges and nodes (promises.stet defines the terms):
