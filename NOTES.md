@@ -1,19 +1,11 @@
 # Notes
 
 ## Open questions about the spec
-- **May a node be removed if a protected edge touches it?** The spec says that protected edges are
-  never cut, and removing a node takes its edges along. So both ends of a protected edge stay. The
-  node mode therefore has a second reason to refuse: a loop on which every node has to stay, though
-  not all of its own edges are protected. That holds even if the protected edge is on no loop. The
-  alternative is that only a node's own `is_protected` keeps it.
-- **Must every cut's loop be listed in the plan?** The spec says so, and it is. But many cuts with
-  long loops then take memory that grows with the square of the graph: 1 GB for a protected chain of
-  8,000 tasks that each lead back to the first. The alternative is to find a cut's loop on request.
-- **May the search stop early to save time?** The spec sets no limit, so it goes on while it gains
-  anything, and some graphs take over a minute (README.md). The alternative is a limit on effort,
-  which would give heavier plans or lower bounds on those.
+None.
 
 ## Rules that must always hold
+They hold at any effort.
+
 1. Once I remove what the plan says, no loop is left.
 2. I never give up anything needlessly: putting back any one cut brings back the loop shown with it.
 3. Nothing that I protected is cut.
@@ -24,15 +16,32 @@
 7. The order has each remaining node once, and every remaining edge points forward in it.
 8. The packing's loops are real, add up to the lower bound, and load nothing removable beyond its
    weight.
+9. If a tangle or a plan is marked as the lightest, no way of breaking its loops that respects my
+   protections costs less.
+10. Every cut is in exactly one tangle, and the tangles' costs and bounds add up to the plan's.
+11. Asking for more effort never gives me a heavier plan.
 
 ## Other rules
-- The same input always gives the same plan.
-- A different `packing_limit` may give different cuts, but never heavier ones than a limit of 0.
+- The same input and settings always give the same plan.
+- A different `packing_limit` may give different cuts, but never heavier ones than a limit of 0 at
+  the same effort.
 - Self-loops and parallel edges are allowed. Each parallel edge is cut or kept by itself.
 - Something that weighs 0 is still only cut if it has to be.
+- A protected edge keeps both its ends in `cut_nodes`, whether it's on a loop or not.
 - The weight of anything protected is ignored, and so is that of a node with a protected edge.
 - If several refusals apply, a repeated node comes first, then an unknown one, `:too_large`,
   `:too_heavy`, and last a loop.
 - If there's a loop of protected edges, `cut_nodes` gives that as its reason, even if there's also a
   loop of nodes that have to stay.
-- A cut's loop repeats no node, and is short but not always the shortest.
+- Every cut's loop is listed. It repeats no node, and is short but not always the shortest.
+- The ordinary search doesn't stop early. Effort only limits the search that follows it.
+- A tangle is a largest group of nodes that all reach each other along the input's edges, and that
+  holds a loop. Tangles are listed in the order of their first edges.
+- At effort 0, a tangle is marked exactly when its cost equals its bound. A plan is marked exactly
+  when all its tangles are.
+- Each unmarked tangle gets the whole effort, which counts work and never the clock.
+- More effort never makes a tangle heavier or takes its mark away, and changes its cuts only for
+  strictly lighter ones. It changes no refusal, packing or bound.
+- `thorough` settles every tangle of up to 20 nodes, and every one of up to 1,000 edges in which at
+  most 16 items may be removed. It adds at most about 5 seconds for a tangle of up to 150,000 edges.
+- No effort may exhaust memory.
