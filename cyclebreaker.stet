@@ -16,6 +16,7 @@ pub type Loop = puzzle.Loop
 pub type Cut = puzzle.Cut
 pub type PackedLoop = puzzle.PackedLoop
 pub type Plan<N: Owned> = puzzle.Plan<N>
+pub type Tangle<N: Owned> = puzzle.Tangle<N>
 pub type Refusal = solve.Refusal
 
 // A link between two nodes, which are named by any type that can be a Map's key.
@@ -290,5 +291,13 @@ fn with_names<N: Key + Copy + Owned>(take plan: Plan<Size>, names: Set<N>) -> Pl
     lower_bound: plan.lower_bound,
     packing: take plan.packing,
     order: plan.order.map(node => copy names.key_at(node)),
+    tangles: plan.tangles.map(tangle => Tangle<N> {
+      nodes: tangle.nodes.map(node => copy names.key_at(node)),
+      cut_positions: tangle.cut_positions,
+      cost: tangle.cost,
+      lower_bound: tangle.lower_bound,
+      is_lightest: tangle.is_lightest,
+    }),
+    is_lightest: plan.is_lightest,
   }
 }

@@ -46,6 +46,21 @@ pub data Cut { index: Size, restores: Loop }
 // A loop, and the part of the lower bound that it accounts for.
 pub data PackedLoop { edges: Loop, amount: Weight }
 
+// A largest group of nodes that all reach each other, and that holds a loop. No loop leaves it, so
+// it can be untangled by itself.
+pub data Tangle<N: Owned> {
+  // Removed ones too, in the order of the node list, or of first mention when cutting edges.
+  nodes: List<N>,
+  // Where its cuts are in the plan's `cuts`, in rising order.
+  cut_positions: List<Size>,
+  // The total weight of those cuts.
+  cost: Int,
+  // What the packing's loops in it add up to.
+  lower_bound: Int,
+  // Whether it's known that no way of breaking its loops costs less.
+  is_lightest: Bool,
+}
+
 // What to remove, and what that leaves. Edges and cuts are given by their positions in the input.
 pub data Plan<N: Owned> {
   // In the order of the input.
@@ -59,4 +74,8 @@ pub data Plan<N: Owned> {
   packing: List<PackedLoop>,
   // The nodes that remain, ordered so that every remaining edge points forward.
   order: List<N>,
+  // In the order of their first edges in the input.
+  tangles: List<Tangle<N>>,
+  // Whether every tangle's cuts are known to be the lightest.
+  is_lightest: Bool,
 }

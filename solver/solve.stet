@@ -7,6 +7,7 @@ import ./packing { pack_loops }
 import ./puzzle { Loop, Plan, Puzzle }
 import ./recut
 import ./search
+import ./tangles { list_tangles }
 import ./verify
 
 pub type Refusal =
@@ -82,8 +83,11 @@ fn propose(puzzle: Puzzle, packing_limit: Size) -> Plan<Size> {
   var order = draft.lineup.nodes().sorted_by(node => -Int(links.components[node]))
   if puzzle.mode is :nodes { order.retain(node => not draft.is_removed[node]) }
 
+  cuts = draft.cuts()
+  tangles = list_tangles(puzzle, links, draft.removed_items(), packing)
+  is_lightest = tangles.all(tangle => tangle.is_lightest)
   lower_bound = packing.sum(packed => packed.amount)
-  Plan { cuts: draft.cuts(), cost: draft.cost(puzzle), lower_bound, packing, order }
+  Plan { cuts, cost: draft.cost(puzzle), lower_bound, packing, order, tangles, is_lightest }
 }
 
 // Fails if there's a loop on which nothing may be removed.

@@ -10,6 +10,8 @@ fn plan_of(cuts: [(Size, List<Size>)], order: [Size]) -> Plan<Size> {
     lower_bound: 0,
     packing: [],
     order,
+    tangles: [],
+    is_lightest: false,
   }
 }
 

@@ -1,5 +1,5 @@
 // Random graphs that a seed repeats. Their nodes are named 0, 1, 2…
-import cyclebreaker { Edge, Node, Weight }
+import cyclebreaker { Edge, Node, Plan, Weight, cut_edges, cut_nodes, default_packing_limit }
 import random
 
 // Every weight is 1, or they're from 1 to 1,000 and spread evenly, or evenly by their logarithm.
@@ -14,6 +14,15 @@ pub fn Spread.draw(self, edit rng: random.Rng) -> Weight {
 }
 
 pub data Graph { nodes: List<Node<Int>>, edges: List<Edge<Int>> }
+
+pub type Mode = edges | nodes
+
+pub fn Mode.plan(self, graph: Graph, packing_limit: Size = default_packing_limit) -> Plan<Int> {
+  match self {
+    :edges => cut_edges(graph.edges, packing_limit)
+    :nodes => cut_nodes(graph.nodes, graph.edges, packing_limit)
+  }
+}
 
 // Any node may lead to any other. There are no self-loops, which every plan gets right.
 pub fn tangle(edit rng: random.Rng, node_count: Size, edge_count: Size, spread: Spread) -> Graph {
@@ -43,5 +52,27 @@ pub fn protected_tangle(seed: u64, spread: Spread) -> Graph {
   var graph = small_tangle(edit rng, spread)
   for edit node in graph.nodes { node.is_protected = rng.below(10) == 0 }
   for edit edge in graph.edges { edge.is_protected = rng.below(20) == 0 }
+  graph
+}
+
+// Ten nodes in up to three clusters, each with edges of its own and a few to later clusters. Some
+// nodes and edges are protected or weigh nothing, and some edges are self-loops.
+pub fn clusters(seed: u64, spread: Spread) -> Graph {
+  var rng = random.new(seed)
+  count = 1 + rng.below(3)
+  cluster_of = List.filled_by(10, _ => rng.below(count))
+  var graph = tangle(edit rng, 10, 10 + rng.below(40), spread)
+  for edit node in graph.nodes {
+    node.is_protected = rng.below(12) == 0
+    if rng.below(12) == 0 { node.weight = 0 }
+  }
+
+  for edit edge in graph.edges {
+    edge.is_protected = rng.below(30) == 0
+    if rng.below(12) == 0 { edge.weight = 0 }
+    if rng.below(30) == 0 { edge.to = edge.from }
+  }
+
+  graph.edges.retain(edge => cluster_of[edge.from] <= cluster_of[edge.to])
   graph
 }

@@ -131,3 +131,35 @@ pub fn least_node_cost(nodes: [Node<Int>], edges: [Edge<Int>]) -> Int? {
     .map(removed => removed.sum(index => nodes[index].weight))
     .min()
 }
+
+// Whether one or more edges lead from one node to the other.
+fn reaches(edges: [Edge<Int>], from: Int, to: Int) -> Bool {
+  var reached = Set<Int>()
+  for _ in edges {
+    for edge in edges {
+      if edge.from == from or reached.has(edge.from) { reached.add(edge.to) }
+    }
+  }
+
+  reached.has(to)
+}
+
+// The nodes of each tangle in the order of `names`, and the tangles in that of their first edges.
+pub fn tangles(names: [Int], edges: [Edge<Int>]) -> List<List<Int>> {
+  var groups = List<List<Int>>()
+  for edge in edges {
+    if groups.any(group => group.has(edge.from)) or not reaches(edges, edge.to, edge.from) {
+      continue
+    }
+
+    groups.push(names.filter(name => {
+      reaches(edges, edge.from, name) and reaches(edges, name, edge.from)
+    }))
+  }
+
+  groups
+}
+
+pub fn edges_within(edges: [Edge<Int>], group: [Int]) -> List<Edge<Int>> {
+  edges.filter(edge => group.has(edge.from) and group.has(edge.to))
+}

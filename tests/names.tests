@@ -1,6 +1,6 @@
 // The other drawn tests name their nodes by Ints. These show that no other name changes an answer,
 // so what those find holds for any name.
-import cyclebreaker { Edge, Node, Plan, Refusal, cut_edges, cut_nodes }
+import cyclebreaker { Edge, Node, Plan, Refusal, Tangle, cut_edges, cut_nodes }
 import ./model { Sketch }
 
 type Answer = plan(Plan<Int>) | refusal(Refusal)
@@ -18,6 +18,14 @@ fn answer<N: Key + Owned>(names: [N], solve: fn() -> Plan<N> fails Refusal) -> A
     lower_bound: plan.lower_bound,
     packing: plan.packing,
     order: plan.order.map(name => number_of(name, names)),
+    tangles: plan.tangles.map(tangle => Tangle<Int> {
+      nodes: tangle.nodes.map(name => number_of(name, names)),
+      cut_positions: tangle.cut_positions,
+      cost: tangle.cost,
+      lower_bound: tangle.lower_bound,
+      is_lightest: tangle.is_lightest,
+    }),
+    is_lightest: plan.is_lightest,
   })
 }
 

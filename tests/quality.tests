@@ -1,22 +1,13 @@
 // The rules alone would let the cuts be heavy and the bound be 0. These tests hold both to what was
 // measured, with no slack, since the same input always gives the same plan. README.md quotes these
 // figures, so when the search improves, record the new ones in both places.
-import cyclebreaker { Edge, Node, Plan, Weight, cut_edges, cut_nodes }
+import cyclebreaker { Edge, Node, Weight, cut_edges, cut_nodes }
 import random
-import ./graphs { Graph, Spread }
+import ./graphs { Graph, Mode, Spread }
 import ./model
 
-type Mode = edges | nodes
-
-fn Mode.plan(self, graph: Graph) -> Plan<Int> {
-  match self {
-    :edges => cut_edges(graph.edges)
-    :nodes => cut_nodes(graph.nodes, graph.edges)
-  }
-}
-
-fn Mode.minimum(self, graph: Graph) -> Int {
-  least = match self {
+fn minimum_of(mode: Mode, graph: Graph) -> Int {
+  least = match mode {
     :edges => model.least_backward_weight(graph.nodes.size, graph.edges)
     :nodes => model.least_node_cost(graph.nodes, graph.edges)
   }
@@ -42,7 +33,7 @@ test "on 6 to 10 nodes, plans and bounds are as near the true minimum as they we
   for _ in 0..1_000 {
     graph = graphs.small_tangle(edit rng, recorded.spread)
     plan = recorded.mode.plan(graph)
-    least = recorded.mode.minimum(graph)
+    least = minimum_of(recorded.mode, graph)
     expect plan.cost * 100 <= least * recorded.worst
 
     minimum += least
