@@ -1,5 +1,5 @@
 // Untangles a shop's modules, first by dropping imports and then by rewriting whole modules.
-import cyclebreaker { Edge, Loop, Node, cut_edges, cut_nodes, names_along }
+import cyclebreaker { Edge, Loop, Node, Tangle, cut_edges, cut_nodes, names_along }
 
 // An import's weight is the number of calls that would have to change without it.
 fn shop_imports() -> List<Edge<Text>> {
@@ -12,6 +12,9 @@ fn shop_imports() -> List<Edge<Text>> {
     Edge { from: "users", to: "login", is_protected: true },
     Edge { from: "login", to: "mail", weight: 5 },
     Edge { from: "mail", to: "users", weight: 1 },
+    Edge { from: "orders", to: "catalog", weight: 6 },
+    Edge { from: "catalog", to: "search", weight: 7 },
+    Edge { from: "search", to: "catalog", weight: 2 },
   ]
 }
 
@@ -23,10 +26,17 @@ fn shop_modules() -> List<Node<Text>> {
     Node { name: "users", weight: 6 },
     Node { name: "mail", weight: 2 },
     Node { name: "login", weight: 1 },
+    Node { name: "catalog", weight: 4 },
+    Node { name: "search", weight: 3 },
   ]
 }
 
 fn route(imports: [Edge<Text>], steps: Loop) -> Text { names_along(imports, steps).join(" -> ") }
+
+fn heading(tangle: Tangle<Text>) -> Text {
+  verdict = if tangle.is_lightest { "the least possible" } else { "at best {tangle.lower_bound}" }
+  "  {tangle.cost} among {tangle.nodes.join(", ")} ({verdict}):"
+}
 
 fn show_imports_to_drop(imports: [Edge<Text>]) {
   plan = cut_edges(imports) catch :protected_loop(steps) {
@@ -35,9 +45,13 @@ fn show_imports_to_drop(imports: [Edge<Text>]) {
   }
 
   Console.print("Change {plan.cost} calls (no plan changes fewer than {plan.lower_bound}):")
-  for cut in plan.cuts {
-    edge = imports[cut.index]
-    Console.print("  drop {edge.from} -> {edge.to}, because of {route(imports, cut.restores)}")
+  for tangle in plan.tangles {
+    Console.print(heading(tangle))
+    for position in tangle.cut_positions {
+      cut = plan.cuts[position]
+      edge = imports[cut.index]
+      Console.print("    drop {edge.from} -> {edge.to}, because of {route(imports, cut.restores)}")
+    }
   }
 
   Console.print("Each module then imports only later ones: {plan.order.join(", ")}")
@@ -46,8 +60,13 @@ fn show_imports_to_drop(imports: [Edge<Text>]) {
 fn show_modules_to_rewrite(modules: [Node<Text>], imports: [Edge<Text>]) {
   plan = cut_nodes(modules, imports)
   Console.print("Or spend {plan.cost} days (no plan takes fewer than {plan.lower_bound}):")
-  for cut in plan.cuts {
-    Console.print("  rewrite {modules[cut.index].name}, because of {route(imports, cut.restores)}")
+  for tangle in plan.tangles {
+    Console.print(heading(tangle))
+    for position in tangle.cut_positions {
+      cut = plan.cuts[position]
+      name = modules[cut.index].name
+      Console.print("    rewrite {name}, because of {route(imports, cut.restores)}")
+    }
   }
 }
 
