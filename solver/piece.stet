@@ -1,0 +1,64 @@
+// One tangle as a puzzle of its own, so that searching it takes no time for the rest of the graph.
+//
+// Parallel edges become one arc, since a plan that cuts nothing needlessly cuts all of them or
+// none. So a tangle of few nodes is a small puzzle, however many edges it has.
+import ./draft { Draft }
+import ./links { Links }
+import ./puzzle { Arc, Item, Puzzle }
+
+pub data Piece {
+  puzzle: Puzzle,
+  links: Links,
+  // For each node, its number in the whole graph.
+  nodes: List<Size>,
+  // For each arc, the edges of the whole graph that it stands for.
+  edges: List<List<Size>>,
+}
+
+// `nodes` has to be a tangle's, in rising order.
+pub fn Piece.new(whole: Puzzle, links: Links, nodes: [Size]) -> Piece {
+  var bundles = Map<Arc, List<Size>>()
+  for from, node in nodes {
+    for link in links.outgoing.of(node) {
+      to = nodes.partition_point(other => other < link.node)
+      bundles.get_or_insert(Arc { from, to }, []).push(link.edge)
+    }
+  }
+
+  items = match whole.mode {
+    :edges => bundles.map((_, edges) => Item {
+      weight: edges.sum(edge => whole.items[edge].stake()),
+      is_protected: edges.any(edge => whole.items[edge].is_protected),
+    })
+    :nodes => nodes.map(node => whole.items[node])
+  }
+
+  puzzle = Puzzle { mode: whole.mode, node_count: nodes.size, arcs: bundles.keys(), items }
+  Piece { links: Links(puzzle, _ => true), puzzle, nodes, edges: bundles.values() }
+}
+
+// The items of the whole graph that one of this piece's stands for.
+pub fn Piece.originals(self, item: Size) -> [Size] {
+  match @puzzle.mode {
+    :edges => @edges[item]
+    :nodes => @nodes[item..item + 1]
+  }
+}
+
+// Gives the whole graph's draft this piece's order, cuts and reasons.
+pub fn Piece.copy_back(self, draft: Draft, edit whole: Draft) {
+  var last = whole.lineup.front()
+  for node in draft.lineup.nodes() {
+    whole.lineup.move_after(@nodes[node], last)
+    last = @nodes[node]
+  }
+
+  for item, is_removed in draft.is_removed {
+    for original in @originals(item) {
+      whole.is_removed[original] = is_removed
+      edit reason = whole.reasons[original]
+      reason = if is_removed { draft.reasons[item].map(arc => @edges[arc][0]) } else { [] }
+      if is_removed and @puzzle.mode is :edges { reason[0] = original }
+    }
+  }
+}
