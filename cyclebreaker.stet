@@ -4,11 +4,16 @@ pub module
 
 import ./promises { removed_by }
 import ./transfer
+import ./solver/meter
 import ./solver/puzzle { Arc, Item, Puzzle }
 import ./solver/solve
 
 // What it costs to give something up: any Int from 0. `Weight.of(n)` tests a number from outside.
 pub type Weight = puzzle.Weight
+
+// How much work to spend on each tangle whose cuts aren't known to be the lightest: any Int from 0.
+// It counts steps, and never the clock. `Effort.of(n)` tests a number from outside.
+pub type Effort = meter.Effort
 
 // The edges of a loop, by their positions in the input, in the order that they're followed.
 pub type Loop = puzzle.Loop
@@ -29,10 +34,15 @@ pub data Node<N: Owned> { name: N, weight: Weight = 1, is_protected: Bool = fals
 // further from the cost. The packing also points to lighter cuts, so the plan may be heavier too.
 pub const default_packing_limit = 20_000_000
 
+// An effort that takes a few seconds at most for each tangle. It settles every tangle of up to 20
+// nodes, and every one of up to 1,000 edges in which at most 16 items may be removed.
+pub const thorough = 3_000_000_000
+
 // Chooses edges to remove. Each cut's `index` is a position in `edges`.
 pub fn cut_edges<N: Key + Copy + Owned>(
   edges: [Edge<N>],
   packing_limit: Size = default_packing_limit,
+  effort: Effort = 0,
 ) -> Plan<N> fails Refusal uses nothing {
   claim if succeeds {
     promises.is_edge_solution(edges, removed_by(result.cuts))
@@ -80,7 +90,7 @@ pub fn cut_edges<N: Key + Copy + Owned>(
   names = names_in(edges)
   numbered = edge_puzzle(edges, names)
   proof transfer.edge_terms_agree(edges, numbered)
-  plan = solve.solve(numbered, packing_limit)
+  plan = solve.solve(numbered, packing_limit, effort)
   prove plan.cuts.is_empty() or promises.is_loop(edges, plan.cuts[0].restores)
   proof transfer.edge_loads_agree(edges, numbered, plan.packing)
   spec order = plan.order
@@ -102,6 +112,7 @@ pub fn cut_nodes<N: Key + Copy + Owned>(
   nodes: [Node<N>],
   edges: [Edge<N>],
   packing_limit: Size = default_packing_limit,
+  effort: Effort = 0,
 ) -> Plan<N> fails Refusal uses nothing {
   claim if succeeds {
     promises.is_node_solution(nodes, edges, removed_by(result.cuts))
@@ -153,7 +164,7 @@ pub fn cut_nodes<N: Key + Copy + Owned>(
   names = listed_names(nodes, edges)
   numbered = node_puzzle(nodes, edges, names)
   proof transfer.node_terms_agree(nodes, edges, numbered)
-  plan = solve.solve(numbered, packing_limit) catch :pinned_loop(found) {
+  plan = solve.solve(numbered, packing_limit, effort) catch :pinned_loop(found) {
     // A loop of protected edges is the plainer reason, so it's given whenever there is one.
     by_edge = edge_puzzle(edges, names)
 

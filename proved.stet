@@ -1,6 +1,6 @@
 // A generic function is only proved for the types that it's called with, so this file calls each of
 // the package's with the kinds of name that callers use most.
-import ./cyclebreaker { Edge, Loop, Node, Plan, Refusal }
+import ./cyclebreaker { Edge, Effort, Loop, Node, Plan, Refusal }
 
 // A name with several parts.
 pub data Release { package: Text, version: Int }
@@ -10,21 +10,32 @@ fn call_each<N: Key + Copy + Owned>(
   edges: [Edge<N>],
   steps: Loop,
   packing_limit: Size,
+  effort: Effort,
 ) {
-  _ = cyclebreaker.cut_edges(edges, packing_limit)
-  _ = cyclebreaker.cut_nodes(nodes, edges, packing_limit)
+  _ = cyclebreaker.cut_edges(edges, packing_limit, effort)
+  _ = cyclebreaker.cut_nodes(nodes, edges, packing_limit, effort)
   _ = cyclebreaker.nodes_of(edges)
   _ = cyclebreaker.names_along(edges, steps)
 }
 
-pub fn with_ints(nodes: [Node<Int>], edges: [Edge<Int>], steps: Loop, packing_limit: Size)
-    fails Refusal {
-  call_each(nodes, edges, steps, packing_limit)
+pub fn with_ints(
+  nodes: [Node<Int>],
+  edges: [Edge<Int>],
+  steps: Loop,
+  packing_limit: Size,
+  effort: Effort,
+) fails Refusal {
+  call_each(nodes, edges, steps, packing_limit, effort)
 }
 
-pub fn with_texts(nodes: [Node<Text>], edges: [Edge<Text>], steps: Loop, packing_limit: Size)
-    fails Refusal {
-  call_each(nodes, edges, steps, packing_limit)
+pub fn with_texts(
+  nodes: [Node<Text>],
+  edges: [Edge<Text>],
+  steps: Loop,
+  packing_limit: Size,
+  effort: Effort,
+) fails Refusal {
+  call_each(nodes, edges, steps, packing_limit, effort)
 }
 
 pub fn with_records(
@@ -32,6 +43,7 @@ pub fn with_records(
   edges: [Edge<Release>],
   steps: Loop,
   packing_limit: Size,
+  effort: Effort,
 ) fails Refusal {
-  call_each(nodes, edges, steps, packing_limit)
+  call_each(nodes, edges, steps, packing_limit, effort)
 }

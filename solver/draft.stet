@@ -25,6 +25,15 @@ pub fn Draft.removed_items(self) -> List<Size> {
   List.filled_by(@is_removed.size, item => Size(item)).filter(item => @is_removed[item])
 }
 
+pub fn Draft.heaviest_first(self, puzzle: Puzzle) -> List<Size> {
+  @removed_items().sorted_by(item => -puzzle.items[item].weight)
+}
+
+// For each item, the length of its loop if it's removed, and else 0.
+pub fn Draft.loop_lengths(self) -> List<Size> {
+  List.filled_by(@reasons.size, item => if @is_removed[item] { @reasons[item].size } else { 0 })
+}
+
 pub fn Draft.cost(self, puzzle: Puzzle) -> Int {
   @removed_items().sum(item => puzzle.items[item].weight)
 }
@@ -37,22 +46,34 @@ pub fn Draft.cuts(self) -> List<Cut> {
 // the rest. Putting one back breaks no other's reason, so one pass is enough. Returns whether any
 // was put back.
 pub fn Draft.put_back_needless(edit self, puzzle: Puzzle, links: Links) -> Bool {
-  @put_back(puzzle, links, @removed_items().sorted_by(item => -puzzle.items[item].weight))
+  @put_back(puzzle, links, @heaviest_first(puzzle))
 }
 
 // The same, for just these removed items and in this order.
 pub fn Draft.put_back(edit self, puzzle: Puzzle, links: Links, items: [Size]) -> Bool {
   var search = Search(puzzle.node_count), has_changed = false
   for item in items {
-    @is_removed[item] = false
-    if not @is_intact(puzzle, @reasons[item]) {
-      @reasons[item] = @make_room(puzzle, links, edit search, item) else []
-    }
-
-    if @reasons[item].is_empty() { has_changed = true } else { @is_removed[item] = true }
+    if @try_put_back(puzzle, links, edit search, item) { has_changed = true }
   }
 
   has_changed
+}
+
+// The same, for one removed item.
+pub fn Draft.try_put_back(
+  edit self,
+  puzzle: Puzzle,
+  links: Links,
+  edit search: Search,
+  item: Size,
+) -> Bool {
+  @is_removed[item] = false
+  if not @is_intact(puzzle, @reasons[item]) {
+    @reasons[item] = @make_room(puzzle, links, edit search, item) else []
+  }
+
+  @is_removed[item] = not @reasons[item].is_empty()
+  not @is_removed[item]
 }
 
 fn Draft.is_intact(self, puzzle: Puzzle, reason: Loop) -> Bool {

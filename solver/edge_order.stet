@@ -23,14 +23,19 @@ pub fn choose_cuts(puzzle: Puzzle, links: Links) -> Draft {
 pub fn settle(puzzle: Puzzle, links: Links, edit draft: Draft) {
   // Putting an edge back reorders the nodes, which may open up more moves.
   loop {
-    improve(puzzle, links, edit draft.lineup)
-    for node in 0..puzzle.node_count {
-      for link in links.outgoing.of(node) {
-        draft.is_removed[link.edge] = draft.lineup.rank(link.node) <= draft.lineup.rank(node)
-      }
-    }
-
+    reorder(puzzle, links, edit draft, _ => {})
     if not draft.put_back_needless(puzzle, links) { return }
+  }
+}
+
+// Moves nodes until no move helps, and removes just what then points backward. `pay` is told how
+// many links each node has before it's looked at, and can stop the work by failing.
+pub fn reorder<E>(puzzle: Puzzle, links: Links, edit draft: Draft, pay: fn(Int) fails E) fails E {
+  improve(puzzle, links, edit draft.lineup, pay)
+  for node in 0..puzzle.node_count {
+    for link in links.outgoing.of(node) {
+      draft.is_removed[link.edge] = draft.lineup.rank(link.node) <= draft.lineup.rank(node)
+    }
   }
 }
 
@@ -92,13 +97,14 @@ fn is_better(a: Candidate, b: Candidate) -> Bool {
 }
 
 // Moves one node at a time to its best place, until no such move lightens what points backward.
-fn improve(puzzle: Puzzle, links: Links, edit lineup: Lineup) {
+fn improve<E>(puzzle: Puzzle, links: Links, edit lineup: Lineup, pay: fn(Int) fails E) fails E {
   // A node's best place can only change when one of its neighbors moves.
   var agenda = Agenda(puzzle.node_count)
   for node in 0..puzzle.node_count { agenda.add(links, node) }
 
   var pulls = List<Pull>()
   while agenda.next(links) is some(node) {
+    pay(links.degree(node))
     pulls.clear()
     add_pulls(edit pulls, puzzle, lineup, links.outgoing.of(node), is_successor: true)
     add_pulls(edit pulls, puzzle, lineup, links.incoming.of(node), is_successor: false)

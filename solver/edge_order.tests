@@ -2,7 +2,7 @@ import ./helpers { weighted }
 
 fn improved(puzzle: Puzzle, order: [Size]) -> List<Size> {
   var lineup = Lineup(order)
-  improve(puzzle, Links(puzzle, _ => true), edit lineup)
+  improve(puzzle, Links(puzzle, _ => true), edit lineup, _ => {})
   lineup.nodes()
 }
 

@@ -35,6 +35,8 @@ type Side {
   turns: List<Turn> = [],
   taken: Size = 0,
   work: Int = 0,
+  // The links of the turns that were begun, in all searches so far.
+  followed: Int = 0,
 }
 
 pub fn Search.new(node_count: Size, portion: Portion = 512) -> Search {
@@ -102,6 +104,9 @@ pub fn Search.find_loop(
     }
   }
 }
+
+// A measure of the time that all searches so far have taken.
+pub fn Search.links_followed(self) -> Int { @ahead.followed + @behind.followed }
 
 // Returns a loop among the edges that pass `is_included`, if they have one.
 pub fn any_loop(puzzle: Puzzle, is_included: fn(Size) -> Bool) -> Loop? {
@@ -174,7 +179,9 @@ fn Side.advance(
 ) -> Size? {
   end = @turns.size
   for at in @taken..end {
-    for link in @take_turn(rows, @turns[at]) {
+    portion = @take_turn(rows, @turns[at])
+    @followed += portion.size
+    for link in portion {
       mark = visits[link.node].mark
       is_goal = goal == link.node
       if (mark == @mark and not is_goal) or not may_follow(link) { continue }

@@ -1,7 +1,9 @@
 // Runs the solver's steps in turn.
 import ./bound
 import ./edge_order
+import ./lightest
 import ./links { Links, max_count }
+import ./meter { Effort }
 import ./node_order
 import ./packing { pack_loops }
 import ./puzzle { Loop, Plan, Puzzle }
@@ -31,7 +33,7 @@ Refusal is Shown {
   }
 }
 
-pub fn solve(puzzle: Puzzle, packing_limit: Size) -> Plan<Size> fails Refusal {
+pub fn solve(puzzle: Puzzle, packing_limit: Size, effort: Effort) -> Plan<Size> fails Refusal {
   claim if succeeds { verify.are_right_cuts(puzzle, result.cuts, result.cost) }
   claim if succeeds {
     verify.is_right_order(puzzle, verify.indexes(result.cuts), result.order)
@@ -52,7 +54,7 @@ pub fn solve(puzzle: Puzzle, packing_limit: Size) -> Plan<Size> fails Refusal {
 
   refuse_if_too_big(puzzle)
   refuse_if_stuck(puzzle)
-  plan = propose(puzzle, packing_limit)
+  plan = propose(puzzle, packing_limit, effort)
   if not verify.check_cuts(puzzle, plan) { panic("the solver's cuts or order break a rule") }
   if not bound.check_packing(puzzle, plan.packing, plan.lower_bound) {
     panic("the solver's packing doesn't fit")
@@ -62,7 +64,7 @@ pub fn solve(puzzle: Puzzle, packing_limit: Size) -> Plan<Size> fails Refusal {
 }
 
 // Only the packing's length is proved of these steps, so they can otherwise be changed freely.
-fn propose(puzzle: Puzzle, packing_limit: Size) -> Plan<Size> {
+fn propose(puzzle: Puzzle, packing_limit: Size, effort: Effort) -> Plan<Size> {
   claim result.packing.sum(packed => packed.edges.size) <= packing_limit
 
   links = Links(puzzle, _ => true)
@@ -71,6 +73,7 @@ fn propose(puzzle: Puzzle, packing_limit: Size) -> Plan<Size> {
     :nodes => node_order.choose_cuts(puzzle, links)
   }
 
+  loop_lengths = draft.loop_lengths()
   packing = pack_loops(puzzle, links, draft.cuts(), packing_limit)
   if recut.lighten(puzzle, links, packing, edit draft) {
     match puzzle.mode {
@@ -79,12 +82,23 @@ fn propose(puzzle: Puzzle, packing_limit: Size) -> Plan<Size> {
     }
   }
 
+  var tangles = list_tangles(puzzle, links, draft.removed_items(), packing)
+  if effort > 0 {
+    marks = tangles.map(tangle => {
+      tangle.is_lightest or lightest.search(puzzle, links, tangle, loop_lengths, effort, edit draft)
+    })
+
+    tangles = list_tangles(puzzle, links, draft.removed_items(), packing)
+    for index, is_settled in marks {
+      if is_settled { tangles[index].is_lightest = true }
+    }
+  }
+
   // The lineup is only right within each component, since the links leave out the other edges.
   var order = draft.lineup.nodes().sorted_by(node => -Int(links.components[node]))
   if puzzle.mode is :nodes { order.retain(node => not draft.is_removed[node]) }
 
   cuts = draft.cuts()
-  tangles = list_tangles(puzzle, links, draft.removed_items(), packing)
   is_lightest = tangles.all(tangle => tangle.is_lightest)
   lower_bound = packing.sum(packed => packed.amount)
   Plan { cuts, cost: draft.cost(puzzle), lower_bound, packing, order, tangles, is_lightest }

@@ -1,4 +1,4 @@
-import cyclebreaker { Cut, Edge, Plan, Weight, cut_edges, names_along }
+import cyclebreaker { Cut, Edge, Effort, Plan, Weight, cut_edges, names_along, thorough }
 import ./graphs { Spread }
 import ./helpers { edge, protected }
 import ./model { Sketch }
@@ -86,12 +86,16 @@ fn check_packing(edges: [Edge<Int>], plan: Plan<Int>) {
 }
 
 fn check_against_model(edges: [Edge<Int>]) {
+  for effort in [0, thorough] { check_at_effort(edges, effort) }
+}
+
+fn check_at_effort(edges: [Edge<Int>], effort: Effort) {
   if model.overflows(edges.filter(edge => not edge.is_protected).map(edge => edge.weight)) {
-    expect cut_edges(edges) fails :too_heavy
+    expect cut_edges(edges, effort: effort) fails :too_heavy
     return
   }
 
-  plan = cut_edges(edges) catch refusal {
+  plan = cut_edges(edges, effort: effort) catch refusal {
     :protected_loop(steps) = refusal else panic("refused because {refusal}")
     expect model.is_loop(edges, steps) and steps.all(step => edges[step].is_protected)
     return
@@ -116,6 +120,7 @@ fn check_against_model(edges: [Edge<Int>]) {
   }
 
   expect minimum is some(least) and plan.lower_bound <= least <= plan.cost
+  if plan.is_lightest { expect minimum == plan.cost } else { expect effort < thorough }
   check_packing(edges, plan)
   expect model.is_near_its_bound(plan)
 

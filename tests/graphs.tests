@@ -1,5 +1,7 @@
 // Random graphs that a seed repeats. Their nodes are named 0, 1, 2…
-import cyclebreaker { Edge, Node, Plan, Weight, cut_edges, cut_nodes, default_packing_limit }
+import cyclebreaker {
+  Edge, Effort, Node, Plan, Weight, cut_edges, cut_nodes, default_packing_limit,
+}
 import random
 
 // Every weight is 1, or they're from 1 to 1,000 and spread evenly, or evenly by their logarithm.
@@ -17,10 +19,15 @@ pub data Graph { nodes: List<Node<Int>>, edges: List<Edge<Int>> }
 
 pub type Mode = edges | nodes
 
-pub fn Mode.plan(self, graph: Graph, packing_limit: Size = default_packing_limit) -> Plan<Int> {
+pub fn Mode.plan(
+  self,
+  graph: Graph,
+  packing_limit: Size = default_packing_limit,
+  effort: Effort = 0,
+) -> Plan<Int> {
   match self {
-    :edges => cut_edges(graph.edges, packing_limit)
-    :nodes => cut_nodes(graph.nodes, graph.edges, packing_limit)
+    :edges => cut_edges(graph.edges, packing_limit, effort)
+    :nodes => cut_nodes(graph.nodes, graph.edges, packing_limit, effort)
   }
 }
 
@@ -75,4 +82,17 @@ pub fn clusters(seed: u64, spread: Spread) -> Graph {
 
   graph.edges.retain(edge => cluster_of[edge.from] <= cluster_of[edge.to])
   graph
+}
+
+// A season in which each pair of teams has met once, as in the ticket that asked for effort.
+pub fn league(team_count: Size) -> List<Edge<Int>> {
+  var edges = List<Edge<Int>>()
+  for a in 0..team_count {
+    for b in a + 1..team_count {
+      (from, to) = if (a * b + 5 * a + b) % 7 < 4 { (a, b) } else { (b, a) }
+      edges.push(Edge { from, to, weight: 1 + (a + b) % 4 })
+    }
+  }
+
+  edges
 }

@@ -1,4 +1,4 @@
-import cyclebreaker { Edge, Plan, Tangle, cut_edges, cut_nodes, default_packing_limit }
+import cyclebreaker { Edge, Plan, Tangle, cut_edges, cut_nodes, default_packing_limit, thorough }
 import ./graphs { Graph, Mode, Spread }
 import ./helpers { edge, node, protected }
 import ./model
@@ -102,4 +102,10 @@ test "tangles match the model, and are marked when the cost is the bound" (
 
   check_tangles(mode, graph, plan)
   expect plan.tangles.all(tangle => tangle.is_lightest == (tangle.cost == tangle.lower_bound))
+}
+
+test "thorough effort marks them all without a packing, and changes nothing else" {
+  plan = cut_edges(three_tangles(), packing_limit: 0, effort: thorough)
+  expect plan.cuts == cut_edges(three_tangles()).cuts and plan.is_lightest
+  expect plan.tangles.all(tangle => tangle.lower_bound == 0 and tangle.is_lightest)
 }

@@ -1,0 +1,64 @@
+// The lightest cuts that a search of one tangle has found so far.
+//
+// Cuts only get here once they're fit for a plan, with all their loops. So the search can be
+// stopped at any point, and leaves nothing to tidy up that could take long or change the cost.
+import ./draft { Draft }
+import ./edge_order
+import ./meter { Meter }
+import ./piece { Piece }
+import ./search { Search }
+
+pub type Best {
+  // Those with short loops come first.
+  pub readonly cuts: List<Size>,
+  pub readonly cost: Int,
+  // This is none as long as the cuts are the ones that the search started with.
+  pub readonly draft: Draft?,
+}
+
+// `loop_lengths` has the length of each cut's loop in the whole graph, and 0 for any other item.
+pub fn Best.new(piece: Piece, loop_lengths: [Size]) -> Best {
+  lengths = List.filled_by(piece.puzzle.items.size, item => loop_lengths[piece.originals(item)[0]])
+  cuts = List.filled_by(lengths.size, item => Size(item)).filter(item => lengths[item] > 0)
+  Best {
+    cuts: cuts.sorted_by(item => lengths[item]),
+    cost: cuts.sum(item => piece.puzzle.items[item].weight),
+    draft: none,
+  }
+}
+
+// Tidies a draft as the ordinary search would, and keeps it if it's then strictly lighter.
+pub fn Best.offer(edit self, piece: Piece, take draft: Draft, edit meter: Meter) {
+  _ = put_back_needless(piece, edit draft, edit meter)
+  while piece.puzzle.mode is :edges {
+    edge_order.reorder(
+      piece.puzzle,
+      piece.links,
+      edit draft,
+      count => meter.spend_on_sorting(count),
+    )
+    if not put_back_needless(piece, edit draft, edit meter) { break }
+  }
+
+  cost = draft.cost(piece.puzzle)
+  if cost >= @cost { return }
+
+  @cuts = draft.removed_items().sorted_by(item => draft.reasons[item].size)
+  @cost = cost
+  @draft = draft
+}
+
+// Does what `Draft.put_back_needless` does, and pays for each item.
+fn put_back_needless(piece: Piece, edit draft: Draft, edit meter: Meter) -> Bool {
+  meter.spend_on_sorting(piece.puzzle.arcs.size)
+  var search = Search(piece.puzzle.node_count), has_changed = false
+  for item in draft.heaviest_first(piece.puzzle) {
+    before = search.links_followed()
+    if draft.try_put_back(piece.puzzle, piece.links, edit search, item) { has_changed = true }
+
+    degree = if piece.puzzle.mode is :nodes { piece.links.degree(item) } else { 0 }
+    meter.spend_on_links(search.links_followed() - before + degree + draft.reasons[item].size)
+  }
+
+  has_changed
+}
