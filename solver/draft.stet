@@ -21,6 +21,15 @@ pub fn Draft.new(puzzle: Puzzle, order: [Size]) -> Draft {
   }
 }
 
+// Lines up the nodes to suit these removals, which have to leave no loop.
+pub fn Draft.without(puzzle: Puzzle, is_removed: [Bool]) -> Draft {
+  components = Links(puzzle, edge => not is_removed[puzzle.item_of(edge)]).components
+  var order = List.filled(puzzle.node_count, Size(0))
+  for node, component in components { order[order.size - 1 - component] = node }
+
+  Draft { ..Draft(puzzle, order), is_removed }
+}
+
 pub fn Draft.removed_items(self) -> List<Size> {
   List.filled_by(@is_removed.size, item => Size(item)).filter(item => @is_removed[item])
 }

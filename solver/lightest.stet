@@ -1,6 +1,7 @@
 // Spends the caller's effort on each tangle whose cuts aren't known to be the lightest.
 import ./best { Best }
 import ./draft { Draft }
+import ./item_table
 import ./links { Links }
 import ./meter { Effort, Meter, OutOfEffort }
 import ./order_table
@@ -29,9 +30,32 @@ pub fn search(
 
 // Returns whether `best` has become the lightest there is.
 fn settle(piece: Piece, edit best: Best, edit meter: Meter) -> Bool {
-  if piece.puzzle.mode is :nodes or piece.puzzle.node_count > order_table.max_nodes { return false }
-
-  meter.spend(order_table.steps(piece.puzzle))
-  best.offer(piece, order_table.solve(piece.puzzle), edit meter)
+  table = cheapest_table(piece.puzzle) else return false
+  meter.spend(table.steps)
+  best.offer(piece, table.solve(piece.puzzle), edit meter)
   true
+}
+
+// A way of finding the lightest cuts whose cost is known beforehand.
+type Table { kind: Kind, steps: Int }
+type Kind = orders | items
+
+fn cheapest_table(puzzle: Puzzle) -> Table? {
+  var tables = List<Table>()
+  if puzzle.mode is :edges and puzzle.node_count <= order_table.max_nodes {
+    tables.push(Table { kind: :orders, steps: order_table.steps(puzzle) })
+  }
+
+  if puzzle.removable_items().size <= item_table.max_items {
+    tables.push(Table { kind: :items, steps: item_table.steps(puzzle) })
+  }
+
+  tables.min_by(table => table.steps)
+}
+
+fn Table.solve(self, puzzle: Puzzle) -> Draft {
+  match @kind {
+    :orders => order_table.solve(puzzle)
+    :items => item_table.solve(puzzle)
+  }
 }

@@ -34,6 +34,10 @@ pub fn Puzzle.origin_of(self, item: Size) -> Size {
   }
 }
 
+pub fn Puzzle.removable_items(self) -> List<Size> {
+  List.filled_by(@items.size, item => Size(item)).filter(item => not @items[item].is_protected)
+}
+
 // What an item counts for when choices are weighed. A protected one isn't a choice.
 pub fn Item.stake(self) -> Weight {
   if @is_protected { 0 } else { @weight }

@@ -1,6 +1,7 @@
-import cyclebreaker { Edge, Plan, cut_edges, thorough }
-import ./graphs
-import ./helpers { edge, protected }
+import cyclebreaker { Edge, Node, Plan, cut_edges, cut_nodes, thorough }
+import random
+import ./graphs { Graph, Mode, Spread }
+import ./helpers { edge, node, protected }
 
 fn figures<N: Owned>(plan: Plan<N>) -> (Int, Int, Bool) {
   (plan.cost, plan.lower_bound, plan.is_lightest)
@@ -42,4 +43,78 @@ test "a league of 20 is settled however many matches it has" {
   edges = List.filled_by(100 * season.size, at => season[at % season.size])
   plan = cut_edges(edges, packing_limit: 0, effort: thorough)
   expect figures(plan) == (11_300, 0, true)
+}
+
+test "thorough effort finds lighter nodes to remove, unless they're protected" {
+  var nodes = [node("a", 9), node("b", 9), node("c", 2), node("d", 8)]
+  edges = ["ab", "ac", "ba", "bd", "ca", "da", "db"].map(ends => edge(ends[..1], ends[1..]))
+  quick = cut_nodes(nodes, edges)
+  expect quick.tangles.map(tangle => tangle.nodes) == [["a", "b", "c", "d"]]
+  expect figures(quick) == (17, 9, false) and quick.cuts.map(cut => cut.index) == [0, 3]
+
+  plan = cut_nodes(nodes, edges, effort: thorough)
+  expect figures(plan) == (11, 9, true) and plan.cuts.map(cut => cut.index) == [1, 2]
+
+  nodes[1].is_protected = true
+  kept = cut_nodes(nodes, edges, effort: thorough)
+  expect kept.cost == 17 and kept.is_lightest and kept.cuts.map(cut => cut.index) == [0, 3]
+}
+
+// Adds a path between two nodes, through new nodes that are protected.
+fn add_path(edit graph: Graph, from: Int, to: Int, length: Size) {
+  var last = from
+  for _ in 0..length {
+    name = graph.nodes.size
+    graph.nodes.push(Node { name, is_protected: true })
+    graph.edges.push(Edge { from: last, to: name })
+    last = name
+  }
+
+  graph.edges.push(Edge { from: last, to })
+}
+
+test "three nodes with long protected paths between them are settled as they were" {
+  var graph = Graph { nodes: List.filled_by(3, name => Node<Int> { name }), edges: [] }
+  for (from, to) in [(0, 1), (0, 2), (1, 0), (1, 2), (2, 0), (2, 1)] {
+    add_path(edit graph, from, to, 100)
+  }
+
+  expect graph.nodes.size == 603 and graph.edges.size == 606
+  quick = Mode.nodes.plan(graph)
+  plan = Mode.nodes.plan(graph, effort: thorough)
+  expect figures(quick) == (2, 1, false) and figures(plan) == (2, 1, true)
+  expect plan.cuts == quick.cuts
+}
+
+test "thorough effort settles 20 nodes, however dense" (spread: Spread, seed: u64, mode: Mode) {
+  var rng = random.new(seed)
+  graph = graphs.tangle(edit rng, 20, 30 + rng.below(500), spread)
+  expect mode.plan(graph, packing_limit: 0, effort: thorough).is_lightest
+}
+
+// Node n becomes an edge from 2n to 2n + 1, so both graphs have the same minimum.
+fn split_nodes(graph: Graph) -> List<Edge<Int>> {
+  graph.nodes.map(node => Edge<Int> {
+    from: 2 * node.name,
+    to: 2 * node.name + 1,
+    weight: node.weight,
+    is_protected: node.is_protected,
+  })
+    + graph.edges.map(edge => Edge<Int> {
+      from: 2 * edge.from + 1,
+      to: 2 * edge.to,
+      is_protected: true,
+    })
+}
+
+test "thorough effort settles 16 items among protected paths" (spread: Spread, seed: u64) {
+  var rng = random.new(seed)
+  core = graphs.tangle(edit rng, 16, 30 + rng.below(70), spread)
+  var graph = Graph { nodes: core.nodes, edges: [] }
+  for link in core.edges { add_path(edit graph, link.from, link.to, rng.below(5)) }
+
+  least = Mode.nodes.plan(core, effort: thorough).cost
+  by_node = Mode.nodes.plan(graph, packing_limit: 0, effort: thorough)
+  by_edge = cut_edges(split_nodes(graph), packing_limit: 0, effort: thorough)
+  expect figures(by_node) == (least, 0, true) and figures(by_edge) == (least, 0, true)
 }

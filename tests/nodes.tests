@@ -1,4 +1,4 @@
-import cyclebreaker { Cut, Edge, Node, Plan, Weight, cut_nodes, nodes_of }
+import cyclebreaker { Cut, Edge, Effort, Node, Plan, Weight, cut_nodes, nodes_of, thorough }
 import ./graphs { Spread }
 import ./helpers { edge, node, protected }
 import ./model { Sketch }
@@ -79,12 +79,16 @@ fn removable_weights(nodes: [Node<Int>], edges: [Edge<Int>]) -> List<Weight> {
 }
 
 fn check_against_model(nodes: [Node<Int>], edges: [Edge<Int>]) {
+  for effort in [0, thorough] { check_at_effort(nodes, edges, effort) }
+}
+
+fn check_at_effort(nodes: [Node<Int>], edges: [Edge<Int>], effort: Effort) {
   if model.overflows(removable_weights(nodes, edges)) {
-    expect cut_nodes(nodes, edges) fails :too_heavy
+    expect cut_nodes(nodes, edges, effort: effort) fails :too_heavy
     return
   }
 
-  plan = cut_nodes(nodes, edges) catch refusal {
+  plan = cut_nodes(nodes, edges, effort: effort) catch refusal {
     expect model.least_node_cost(nodes, edges) is none
     if model.has_loop(edges.filter(edge => edge.is_protected)) {
       :protected_loop(steps) = refusal else panic("refused because {refusal}")
@@ -110,8 +114,9 @@ fn check_against_model(nodes: [Node<Int>], edges: [Edge<Int>]) {
     expect model.has_loop(model.without_nodes(cut.restores.map(step => edges[step]), others))
   }
 
-  expect model.least_node_cost(nodes, edges) is some(least)
-    and plan.lower_bound <= least <= plan.cost
+  minimum = model.least_node_cost(nodes, edges)
+  expect minimum is some(least) and plan.lower_bound <= least <= plan.cost
+  if plan.is_lightest { expect minimum == plan.cost } else { expect effort < thorough }
   check_packing(nodes, edges, plan)
   expect model.is_near_its_bound(plan)
 
