@@ -1,5 +1,6 @@
 // Spends the caller's effort on each tangle whose cuts aren't known to be the lightest.
 import ./best { Best }
+import ./branching { Branching }
 import ./draft { Draft }
 import ./item_table
 import ./links { Links }
@@ -23,17 +24,32 @@ pub fn search(
 ) -> Bool {
   piece = Piece(puzzle, links, tangle.nodes)
   var best = Best(piece, loop_lengths), meter = Meter(effort)
-  is_settled = settle(piece, edit best, edit meter) catch OutOfEffort(_) { false }
+  is_settled = {
+    settle(piece, tangle.lower_bound, edit best, edit meter)
+    true
+  } catch OutOfEffort(_) {
+    false
+  }
+
   if best.cost < tangle.cost and best.draft is some(found) { piece.copy_back(found, edit draft) }
   is_settled
 }
 
-// Returns whether `best` has become the lightest there is.
-fn settle(piece: Piece, edit best: Best, edit meter: Meter) -> Bool {
-  table = cheapest_table(piece.puzzle) else return false
-  meter.spend(table.steps)
-  best.offer(piece, table.solve(piece.puzzle), edit meter)
-  true
+// Returns once `best` is the lightest there is. Nobody can tell beforehand how long branching will
+// take, so it goes in rounds that each last twice as long as the one before, until a table is due.
+fn settle(piece: Piece, lower_bound: Int, edit best: Best, edit meter: Meter) {
+  table = cheapest_table(piece.puzzle)
+  var branching = Branching(piece), steps = 1_000 * piece.puzzle.arcs.size
+  while best.cost > lower_bound {
+    if table is some(due) and due.steps <= 8 * steps {
+      meter.spend(due.steps)
+      best.offer(piece, due.solve(piece.puzzle), edit meter)
+      return
+    }
+
+    if branching.explore(piece, steps, edit best, edit meter) { return }
+    steps *= 2
+  }
 }
 
 // A way of finding the lightest cuts whose cost is known beforehand.

@@ -4,9 +4,9 @@ import ./links { Links }
 import ./puzzle { Cut, Loop, PackedLoop, Puzzle }
 import ./search { Search, Start }
 
-type Packer {
+pub type Packer {
   // How much of each item's weight no loop has taken yet. A protected item never runs out.
-  spare: List<Int>,
+  pub readonly spare: List<Int>,
   // No loop with room to spare crosses from one region to another.
   regions: List<Int>,
   next_region: Int,
@@ -19,14 +19,7 @@ type Packer {
 pub fn pack_loops(puzzle: Puzzle, links: Links, cuts: [Cut], limit: Size) -> List<PackedLoop> {
   claim result.sum(packed => packed.edges.size) <= limit
 
-  var packer = Packer {
-    spare: puzzle.items.map(item => if item.is_protected { Int.max_value() } else { item.weight }),
-    regions: links.components.map(component => Int(component)),
-    next_region: puzzle.node_count,
-    search: Search(puzzle.node_count),
-  }
-
-  var packing = List<PackedLoop>(), total_length = 0
+  var packer = Packer(puzzle, links), packing = List<PackedLoop>(), total_length = 0
   for cut in cuts.sorted_by(cut => cut.restores.size) {
     invariant total_length == packing.sum(packed => packed.edges.size) and total_length <= limit
 
@@ -42,8 +35,19 @@ pub fn pack_loops(puzzle: Puzzle, links: Links, cuts: [Cut], limit: Size) -> Lis
   packing
 }
 
+pub fn Packer.new(puzzle: Puzzle, links: Links) -> Packer {
+  Packer {
+    spare: puzzle.items.map(item => if item.is_protected { Int.max_value() } else { item.weight }),
+    regions: links.components.map(component => Int(component)),
+    next_region: puzzle.node_count,
+    search: Search(puzzle.node_count),
+  }
+}
+
+pub fn Packer.links_followed(self) -> Int { @search.links_followed() }
+
 // Returns a short loop through this item on which every item has weight to spare.
-fn Packer.loop_through(edit self, puzzle: Puzzle, links: Links, item: Size) -> Loop? {
+pub fn Packer.loop_through(edit self, puzzle: Puzzle, links: Links, item: Size) -> Loop? {
   if @spare[item] == 0 { return none }
 
   region = @regions[puzzle.origin_of(item)]
@@ -63,7 +67,7 @@ fn Packer.loop_through(edit self, puzzle: Puzzle, links: Links, item: Size) -> L
 }
 
 // Gives a loop as much as its tightest item has left.
-fn Packer.fill(edit self, puzzle: Puzzle, take edges: Loop) -> PackedLoop {
+pub fn Packer.fill(edit self, puzzle: Puzzle, take edges: Loop) -> PackedLoop {
   items = edges.map(edge => puzzle.item_of(edge))
   amount = items.map(item => @spare[item]).min() else panic("a loop has an edge")
   for item in items {

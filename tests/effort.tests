@@ -2,6 +2,7 @@ import cyclebreaker { Edge, Node, Plan, cut_edges, cut_nodes, thorough }
 import random
 import ./graphs { Graph, Mode, Spread }
 import ./helpers { edge, node, protected }
+import ./model
 
 fn figures<N: Owned>(plan: Plan<N>) -> (Int, Int, Bool) {
   (plan.cost, plan.lower_bound, plan.is_lightest)
@@ -117,4 +118,38 @@ test "thorough effort settles 16 items among protected paths" (spread: Spread, s
   by_node = Mode.nodes.plan(graph, packing_limit: 0, effort: thorough)
   by_edge = cut_edges(split_nodes(graph), packing_limit: 0, effort: thorough)
   expect figures(by_node) == (least, 0, true) and figures(by_edge) == (least, 0, true)
+}
+
+// Each edge leads to a new node and on from there. Both halves weigh what it did, and the node is
+// too heavy to remove, so the minimums stay the same.
+fn halved(graph: Graph) -> Graph {
+  var longer = Graph { nodes: graph.nodes, edges: [] }
+  for link in graph.edges {
+    name = longer.nodes.size
+    longer.nodes.push(Node { name, weight: 1_000_000 })
+    longer.edges += [Edge { ..link, to: name }, Edge { ..link, from: name }]
+  }
+
+  longer
+}
+
+test "a tangle that's too large for the promise may still be settled" (
+  spread: Spread,
+  seed: u64,
+  mode: Mode,
+) {
+  var rng = random.new(seed)
+  graph = graphs.tangle(edit rng, 10, 25, spread)
+  least = match mode {
+    :edges => model.least_backward_weight(10, graph.edges)
+    :nodes => model.least_node_cost(graph.nodes, graph.edges)
+  }
+
+  plan = mode.plan(halved(graph), packing_limit: 0, effort: thorough)
+  expect plan.is_lightest and least == plan.cost
+}
+
+test "a long ring is settled without a packing" {
+  edges = List.filled_by(20_000, from => Edge<Int> { from, to: (from + 1) % 20_000, weight: 5 })
+  expect figures(cut_edges(edges, packing_limit: 0, effort: thorough)) == (5, 0, true)
 }
