@@ -12,6 +12,8 @@ pub type Best {
   // Those with short loops come first.
   pub readonly cuts: List<Size>,
   pub readonly cost: Int,
+  // The steps that had been spent by then.
+  pub readonly found_at: Int,
   // This is none as long as the cuts are the ones that the search started with.
   pub readonly draft: Draft?,
 }
@@ -23,6 +25,7 @@ pub fn Best.new(piece: Piece, loop_lengths: [Size]) -> Best {
   Best {
     cuts: cuts.sorted_by(item => lengths[item]),
     cost: cuts.sum(item => piece.puzzle.items[item].weight),
+    found_at: 0,
     draft: none,
   }
 }
@@ -45,6 +48,7 @@ pub fn Best.offer(edit self, piece: Piece, take draft: Draft, edit meter: Meter)
 
   @cuts = draft.removed_items().sorted_by(item => draft.reasons[item].size)
   @cost = cost
+  @found_at = meter.spent
   @draft = draft
 }
 

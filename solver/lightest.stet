@@ -1,4 +1,5 @@
 // Spends the caller's effort on each tangle whose cuts aren't known to be the lightest.
+import ./annealing { anneal }
 import ./best { Best }
 import ./branching { Branching }
 import ./draft { Draft }
@@ -7,39 +8,71 @@ import ./links { Links }
 import ./meter { Effort, Meter, OutOfEffort }
 import ./order_table
 import ./piece { Piece }
-import ./puzzle { Puzzle, Tangle }
+import ./puzzle { PackedLoop, Puzzle, Tangle }
+import ./tangles { list_tangles }
 
-// Searches a tangle, and changes its part of the draft if that finds strictly lighter cuts. Returns
-// whether the draft's cuts there are now known to be the lightest.
-//
-// The search starts from the cuts that were chosen before the packing, which `loop_lengths` gives.
-// It thus goes the same way at any packing limit, and none gives heavier cuts than a limit of 0.
-pub fn search(
+// Changes the draft in each tangle where a search finds strictly lighter cuts, and returns the
+// tangles as they then are. `first_lengths` is the draft's `loop_lengths` from before the packing.
+pub fn search_tangles(
   puzzle: Puzzle,
   links: Links,
-  tangle: Tangle<Size>,
-  loop_lengths: [Size],
+  packing: [PackedLoop],
+  first_lengths: [Size],
   effort: Effort,
   edit draft: Draft,
-) -> Bool {
-  piece = Piece(puzzle, links, tangle.nodes)
-  var best = Best(piece, loop_lengths), meter = Meter(effort)
-  is_settled = {
-    settle(piece, tangle.lower_bound, edit best, edit meter)
-    true
-  } catch OutOfEffort(_) {
-    false
+) -> List<Tangle<Size>> {
+  before = list_tangles(puzzle, links, draft.removed_items(), packing)
+  if effort == 0 { return before }
+
+  lengths = draft.loop_lengths()
+  marks = before.map(tangle => {
+    if tangle.is_lightest { return true }
+
+    // A limit of 0 would have left the first cuts as they were. Searching from those as well is
+    // what keeps any other packing limit from giving a heavier plan.
+    piece = Piece(puzzle, links, tangle.nodes)
+    first = Best(piece, first_lengths)
+    starts: List<Best> = if first.cost > tangle.cost {
+      [Best(piece, lengths), first]
+    } else {
+      [first]
+    }
+
+    (best, is_settled) = search(piece, starts, tangle.lower_bound, effort)
+    if best.cost < tangle.cost and best.draft is some(found) { piece.copy_back(found, edit draft) }
+    is_settled
+  })
+
+  var tangles = list_tangles(puzzle, links, draft.removed_items(), packing)
+  for index, is_settled in marks {
+    if is_settled { tangles[index].is_lightest = true }
   }
 
-  if best.cost < tangle.cost and best.draft is some(found) { piece.copy_back(found, edit draft) }
-  is_settled
+  tangles
 }
 
-// Returns once `best` is the lightest there is. Nobody can tell beforehand how long branching will
-// take, so it goes in rounds that each last twice as long as the one before, until a table is due.
+// Searches from each start with the whole effort. Returns the lightest cuts, and whether there are
+// known to be none lighter.
+fn search(piece: Piece, take starts: List<Best>, lower_bound: Int, effort: Effort) -> (Best, Bool) {
+  var allowed = effort, is_settled = false
+  for edit best in starts {
+    var meter = Meter(allowed)
+    settle(piece, lower_bound, edit best, edit meter) catch OutOfEffort(_) { continue }
+    is_settled = true
+    allowed = meter.spent
+  }
+
+  // Of equally light cuts, the ones that less effort would have found too are the ones that stay.
+  winner = starts.find_min_by(best => (best.cost, best.found_at)) else panic("there's a start")
+  (starts.swap_remove(winner), is_settled)
+}
+
+// Returns once `best` is the lightest there is. Annealing finds light cuts sooner, but only
+// branching can show that they're the lightest, and nobody can tell beforehand how long either
+// needs. So they take turns, in rounds that each last twice as long, until a table is due.
 fn settle(piece: Piece, lower_bound: Int, edit best: Best, edit meter: Meter) {
   table = cheapest_table(piece.puzzle)
-  var branching = Branching(piece), steps = 1_000 * piece.puzzle.arcs.size
+  var branching = Branching(piece), steps = 1_000 * piece.puzzle.arcs.size, round = 0
   while best.cost > lower_bound {
     if table is some(due) and due.steps <= 8 * steps {
       meter.spend(due.steps)
@@ -47,8 +80,10 @@ fn settle(piece: Piece, lower_bound: Int, edit best: Best, edit meter: Meter) {
       return
     }
 
-    if branching.explore(piece, steps, edit best, edit meter) { return }
+    anneal(piece, round, steps, edit best, edit meter)
+    if best.cost == lower_bound or branching.explore(piece, steps, edit best, edit meter) { return }
     steps *= 2
+    round += 1
   }
 }
 

@@ -3,7 +3,8 @@
 // It's a linked list whose nodes have rising ranks with wide gaps between them. A node that moves
 // takes the middle of a gap, and when a gap runs out, the ranks near it are spread out again.
 
-const top_rank = 1 << 62
+// Every node's rank is above 0 and below this.
+pub const top_rank = 1 << 62
 
 // Each list has two more entries than there are nodes, for the markers at the front and the back.
 pub type Lineup { ranks: List<Int>, next: List<Size>, previous: List<Size> }

@@ -9,7 +9,6 @@ import ./packing { pack_loops }
 import ./puzzle { Loop, Plan, Puzzle }
 import ./recut
 import ./search
-import ./tangles { list_tangles }
 import ./verify
 
 pub type Refusal =
@@ -73,7 +72,7 @@ fn propose(puzzle: Puzzle, packing_limit: Size, effort: Effort) -> Plan<Size> {
     :nodes => node_order.choose_cuts(puzzle, links)
   }
 
-  loop_lengths = draft.loop_lengths()
+  first_lengths = draft.loop_lengths()
   packing = pack_loops(puzzle, links, draft.cuts(), packing_limit)
   if recut.lighten(puzzle, links, packing, edit draft) {
     match puzzle.mode {
@@ -82,17 +81,7 @@ fn propose(puzzle: Puzzle, packing_limit: Size, effort: Effort) -> Plan<Size> {
     }
   }
 
-  var tangles = list_tangles(puzzle, links, draft.removed_items(), packing)
-  if effort > 0 {
-    marks = tangles.map(tangle => {
-      tangle.is_lightest or lightest.search(puzzle, links, tangle, loop_lengths, effort, edit draft)
-    })
-
-    tangles = list_tangles(puzzle, links, draft.removed_items(), packing)
-    for index, is_settled in marks {
-      if is_settled { tangles[index].is_lightest = true }
-    }
-  }
+  tangles = lightest.search_tangles(puzzle, links, packing, first_lengths, effort, edit draft)
 
   // The lineup is only right within each component, since the links leave out the other edges.
   var order = draft.lineup.nodes().sorted_by(node => -Int(links.components[node]))

@@ -153,3 +153,30 @@ test "a long ring is settled without a packing" {
   edges = List.filled_by(20_000, from => Edge<Int> { from, to: (from + 1) % 20_000, weight: 5 })
   expect figures(cut_edges(edges, packing_limit: 0, effort: thorough)) == (5, 0, true)
 }
+
+// Each of these nodes has three edges out, and none is a good place to cut.
+fn knot(node_count: Size) -> List<Edge<Int>> {
+  var edges = List<Edge<Int>>()
+  for v in 0..node_count {
+    for to in [v + 1, 7 * v + 3, 13 * v + 5] {
+      edges.push(Edge { from: 100 + v, to: 100 + to % node_count })
+    }
+  }
+
+  edges
+}
+
+test "a hard tangle gets lighter, and leaves the next its whole effort" {
+  edges = knot(1_000) + graphs.league(20)
+  quick = cut_edges(edges)
+  plan = cut_edges(edges, effort: thorough / 20)
+  expect plan.tangles[0].cost < quick.tangles[0].cost and not plan.tangles[0].is_lightest
+  expect plan.tangles[1].cost == 113 and plan.tangles[1].is_lightest and not plan.is_lightest
+}
+
+test "a tangle that's far too large to settle gets lighter in both modes" {
+  var rng = random.new(7)
+  graph = graphs.tangle(edit rng, 1_000, 4_000, each(Spread.all))
+  mode = each(Mode.all)
+  expect mode.plan(graph, effort: thorough / 20).cost < mode.plan(graph).cost
+}
