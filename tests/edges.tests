@@ -128,16 +128,7 @@ fn check_at_effort(edges: [Edge<Int>], effort: Effort) {
   expect plan.order.sorted() == names.keys().sorted()
   expect left.all(edge => model.points_forward(edge, plan.order))
   expect removed.all(index => not model.points_forward(edges[index], plan.order))
-
-  // No move of a single node would make the plan lighter.
-  for from, name in plan.order {
-    for to in 0..plan.order.size {
-      var order = copy plan.order
-      _ = order.remove(from)
-      order.insert(to, name)
-      if model.backward_weight(edges, order) is some(weight) { expect weight >= plan.cost }
-    }
-  }
+  expect not model.has_lighter_move(edges, plan)
 }
 
 test "any small graph's plan keeps the rules" (sketches: List<Sketch>) {

@@ -69,6 +69,20 @@ pub fn backward_weight(edges: [Edge<Int>], order: [Int]) -> Int? {
   if backward.any(edge => edge.is_protected) { none } else { backward.sum(edge => edge.weight) }
 }
 
+// Whether moving a single node in the order would make the plan lighter.
+pub fn has_lighter_move(edges: [Edge<Int>], plan: Plan<Int>) -> Bool {
+  for from, name in plan.order {
+    for to in 0..plan.order.size {
+      var order = copy plan.order
+      _ = order.remove(from)
+      order.insert(to, name)
+      if backward_weight(edges, order) is some(weight) and weight < plan.cost { return true }
+    }
+  }
+
+  false
+}
+
 // Every subset of 0..count.
 fn subsets(count: Size) -> List<List<Size>> {
   if count == 0 { return [[]] }

@@ -88,7 +88,7 @@ fn check_tangles(mode: Mode, graph: Graph, plan: Plan<Int>) {
   }
 }
 
-test "tangles match the model, and are marked when the cost is the bound" (
+test "tangles match the model, and effort decides their marks" (
   seed: u64,
   spread: Spread,
   mode: Mode,
@@ -102,6 +102,10 @@ test "tangles match the model, and are marked when the cost is the bound" (
 
   check_tangles(mode, graph, plan)
   expect plan.tangles.all(tangle => tangle.is_lightest == (tangle.cost == tangle.lower_bound))
+
+  searched = mode.plan(graph, limit else default_packing_limit, thorough)
+  check_tangles(mode, graph, searched)
+  expect searched.is_lightest
 }
 
 test "thorough effort marks them all without a packing, and changes nothing else" {

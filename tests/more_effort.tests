@@ -1,0 +1,117 @@
+// Compares the plans for one graph as the effort rises, so that it runs out at every kind of step.
+import cyclebreaker { Cut, Edge, Effort, Node, Plan, Tangle, default_packing_limit }
+import random
+import ./graphs { Graph, Mode, Spread }
+import ./model
+
+// Two tangles, from small enough for a table to too hard for these efforts. Some edges are
+// parallel, and some are protected.
+fn two_tangles(edit rng: random.Rng, spread: Spread) -> Graph {
+  var graph = Graph { nodes: [], edges: [] }
+  for _ in 0..2 {
+    first = graph.nodes.size
+    node_count = 5 + rng.below(50)
+    part = graphs.tangle(edit rng, node_count, node_count * (2 + rng.below(4)), spread)
+    for node in part.nodes { graph.nodes.push(Node { ..node, name: first + node.name }) }
+    for edge in part.edges {
+      is_protected = edge.from == 0 and rng.below(2) == 0
+      graph.edges.push(Edge { ..edge, from: first + edge.from, to: first + edge.to, is_protected })
+    }
+  }
+
+  rng.shuffle(edit graph.edges)
+  graph
+}
+
+fn cuts_of(plan: Plan<Int>, tangle: Tangle<Int>) -> List<Cut> {
+  tangle.cut_positions.map(position => plan.cuts[position])
+}
+
+fn check_no_worse(less: Plan<Int>, more: Plan<Int>) {
+  expect more.cost <= less.cost and (more.is_lightest or not less.is_lightest)
+  expect more.packing == less.packing and more.lower_bound == less.lower_bound
+  expect more.tangles.size == less.tangles.size
+  for index, before in less.tangles {
+    after = more.tangles[index]
+    expect after.nodes == before.nodes and after.lower_bound == before.lower_bound
+    expect after.cost < before.cost or cuts_of(more, after) == cuts_of(less, before)
+    if before.is_lightest { expect after.is_lightest and after.cost == before.cost }
+    if after.cost == after.lower_bound { expect after.is_lightest }
+  }
+}
+
+test "more effort changes a tangle only for lighter cuts or a mark" (
+  seed: u64,
+  spread: Spread,
+  mode: Mode,
+  limit: u8?,
+) {
+  var rng = random.new(seed)
+  graph = two_tangles(edit rng, spread)
+  packing_limit: Size = limit else default_packing_limit
+  var less = mode.plan(graph, packing_limit) catch :pinned_loop(_) { return }
+  var effort: Effort = 1
+  while effort < 5_000_000 {
+    more = mode.plan(graph, packing_limit, effort)
+    check_no_worse(less, more)
+    less = more
+    effort = max(effort, 10_000) * (2 + rng.below(2)) + rng.below(10_000)
+  }
+}
+
+test "at any effort, the plan repeats, and no packing limit gives a heavier one than 0" (
+  seed: u64,
+  spread: Spread,
+  mode: Mode,
+) {
+  var rng = random.new(seed)
+  graph = two_tangles(edit rng, spread)
+  effort = rng.below(3_000_000)
+  plan = mode.plan(graph, effort: effort) catch :pinned_loop(_) { return }
+  expect plan == mode.plan(graph, effort: effort)
+  expect plan.cost <= mode.plan(graph, packing_limit: 0, effort: effort).cost
+}
+
+test "at any effort, the weights that are ignored change nothing" (seed: u64, mode: Mode) {
+  var rng = random.new(seed)
+  var graph = two_tangles(edit rng, :even)
+  graph.nodes[0].is_protected = true
+  effort = rng.below(3_000_000)
+  plan = mode.plan(graph, effort: effort) catch :pinned_loop(_) { return }
+
+  graph.nodes[0].weight = Int.max_value()
+  for edit edge in graph.edges {
+    if edge.is_protected or mode is :nodes { edge.weight = Int.max_value() }
+  }
+
+  expect mode.plan(graph, effort: effort) == plan
+}
+
+test "weights that add up to the largest Int can be searched" (
+  seed: u64,
+  spread: Spread,
+  mode: Mode,
+) {
+  var rng = random.new(seed)
+  var graph = graphs.tangle(edit rng, 30, 100, spread)
+  for at, weight in model.stretched(graph.nodes.map(node => node.weight)) {
+    graph.nodes[at].weight = weight
+  }
+
+  for at, weight in model.stretched(graph.edges.map(edge => edge.weight)) {
+    graph.edges[at].weight = weight
+  }
+
+  check_no_worse(mode.plan(graph), mode.plan(graph, effort: 3_000_000))
+}
+
+test "at any effort, no move of one node would lighten the edges that are cut" (
+  seed: u64,
+  spread: Spread,
+) {
+  var rng = random.new(seed)
+  graph = graphs.tangle(edit rng, 24, 100, spread)
+  plan = Mode.edges.plan(graph, effort: rng.below(2_000_000))
+  expect not model.has_lighter_move(graph.edges, plan)
+  expect plan.cuts.all(cut => model.is_loop(graph.edges, cut.restores))
+}
