@@ -44,4 +44,5 @@ They hold at any effort.
   strictly lighter ones. It changes no refusal, packing or bound.
 - `thorough` settles every tangle of up to 20 nodes, and every one of up to 1,000 edges in which at
   most 16 items may be removed. It adds at most about 5 seconds for a tangle of up to 150,000 edges.
-- No effort may exhaust memory.
+- No effort may exhaust memory. So lighter cuts are passed over, and the tangle stays unmarked, if
+  they'd lengthen its listed loops by more than 20 million edges plus 20 for each edge that it has.

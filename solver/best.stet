@@ -8,6 +8,13 @@ import ./meter { Meter }
 import ./piece { Piece }
 import ./search { Search }
 
+// A plan lists every cut's loop, which can take memory that grows with the square of the graph. So
+// a search may only lengthen a tangle's loops by this many edges in all, at 8 bytes each, and by 20
+// more for each of its edges. No tangle that `thorough` promises to settle can need more.
+const extra_length = 20_000_000
+
+type TooLong {}
+
 pub type Best {
   // Those with short loops come first.
   pub readonly cuts: List<Size>,
@@ -16,33 +23,27 @@ pub type Best {
   pub readonly found_at: Int,
   // This is none as long as the cuts are the ones that the search started with.
   pub readonly draft: Draft?,
+  // The most edges that the cuts' loops may have between them, in the whole graph.
+  max_length: Int,
 }
 
 // `loop_lengths` has the length of each cut's loop in the whole graph, and 0 for any other item.
 pub fn Best.new(piece: Piece, loop_lengths: [Size]) -> Best {
   lengths = List.filled_by(piece.puzzle.items.size, item => loop_lengths[piece.originals(item)[0]])
   cuts = List.filled_by(lengths.size, item => Size(item)).filter(item => lengths[item] > 0)
+  length = cuts.sum(item => lengths[item] * piece.originals(item).size)
   Best {
     cuts: cuts.sorted_by(item => lengths[item]),
     cost: cuts.sum(item => piece.puzzle.items[item].weight),
     found_at: 0,
     draft: none,
+    max_length: length + extra_length + 20 * piece.edges.sum(edges => edges.size),
   }
 }
 
-// Tidies a draft as the ordinary search would, and keeps it if it's then strictly lighter.
+// Keeps a draft if it's strictly lighter once it's tidied, unless its loops are too long.
 pub fn Best.offer(edit self, piece: Piece, take draft: Draft, edit meter: Meter) {
-  _ = put_back_needless(piece, edit draft, edit meter)
-  while piece.puzzle.mode is :edges {
-    edge_order.reorder(
-      piece.puzzle,
-      piece.links,
-      edit draft,
-      count => meter.spend_on_sorting(count),
-    )
-    if not put_back_needless(piece, edit draft, edit meter) { break }
-  }
-
+  @tidy(piece, edit draft, edit meter) catch TooLong(_) { return }
   cost = draft.cost(piece.puzzle)
   if cost >= @cost { return }
 
@@ -52,16 +53,38 @@ pub fn Best.offer(edit self, piece: Piece, take draft: Draft, edit meter: Meter)
   @draft = draft
 }
 
+// Makes every cut needed, and leaves no node whose move would lighten the edges that are cut.
+fn Best.tidy(self, piece: Piece, edit draft: Draft, edit meter: Meter) {
+  _ = @put_back_needless(piece, edit draft, edit meter)
+  if piece.puzzle.mode is :nodes { return }
+
+  loop {
+    edge_order.reorder(
+      piece.puzzle,
+      piece.links,
+      edit draft,
+      count => meter.spend_on_sorting(count),
+    )
+    if not @put_back_needless(piece, edit draft, edit meter) { return }
+  }
+}
+
 // Does what `Draft.put_back_needless` does, and pays for each item.
-fn put_back_needless(piece: Piece, edit draft: Draft, edit meter: Meter) -> Bool {
+fn Best.put_back_needless(self, piece: Piece, edit draft: Draft, edit meter: Meter) -> Bool {
   meter.spend_on_sorting(piece.puzzle.arcs.size)
-  var search = Search(piece.puzzle.node_count), has_changed = false
+  for item, is_removed in draft.is_removed {
+    if not is_removed { draft.reasons[item] = [] }  // Or else they could pile up, pass by pass.
+  }
+
+  var search = Search(piece.puzzle.node_count), has_changed = false, length = 0
   for item in draft.heaviest_first(piece.puzzle) {
     before = search.links_followed()
     if draft.try_put_back(piece.puzzle, piece.links, edit search, item) { has_changed = true }
 
     degree = if piece.puzzle.mode is :nodes { piece.links.degree(item) } else { 0 }
     meter.spend_on_links(search.links_followed() - before + degree + draft.reasons[item].size)
+    length += draft.reasons[item].size * piece.originals(item).size
+    if length > @max_length { fail TooLong {} }
   }
 
   has_changed

@@ -44,7 +44,8 @@ pub fn Branching.explore(
       :nothing_lighter => if not @backtrack(piece) { return true }
       :open(slack, spare, next) => {
         // What the packing has used up breaks every loop. If it found none, that's only what's
-        // removed or weighs nothing, so it's lighter and this branch is closed on the next pass.
+        // removed or weighs nothing, so it's lighter, and once it's kept the next pass closes this
+        // branch.
         if next is none or @decisions.is_empty() {
           best.offer(piece, Draft.without(piece.puzzle, spare.map(left => left == 0)), edit meter)
         }

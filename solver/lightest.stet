@@ -57,9 +57,11 @@ fn search(piece: Piece, take starts: List<Best>, lower_bound: Int, effort: Effor
   var allowed = effort, is_settled = false
   for edit best in starts {
     var meter = Meter(allowed)
-    settle(piece, lower_bound, edit best, edit meter) catch OutOfEffort(_) { continue }
-    is_settled = true
-    allowed = meter.spent
+    is_lightest = settle(piece, lower_bound, edit best, edit meter) catch OutOfEffort(_) { false }
+    if is_lightest {
+      is_settled = true
+      allowed = meter.spent
+    }
   }
 
   // Of equally light cuts, the ones that less effort would have found too are the ones that stay.
@@ -67,24 +69,28 @@ fn search(piece: Piece, take starts: List<Best>, lower_bound: Int, effort: Effor
   (starts.swap_remove(winner), is_settled)
 }
 
-// Returns once `best` is the lightest there is. Annealing finds light cuts sooner, but only
-// branching can show that they're the lightest, and nobody can tell beforehand how long either
+// Returns whether `best` has become the lightest there is. Annealing finds light cuts sooner, but
+// only branching can show that they're the lightest, and nobody can tell beforehand how long either
 // needs. So they take turns, in rounds that each last twice as long, until a table is due.
-fn settle(piece: Piece, lower_bound: Int, edit best: Best, edit meter: Meter) {
+fn settle(piece: Piece, lower_bound: Int, edit best: Best, edit meter: Meter) -> Bool {
   table = cheapest_table(piece.puzzle)
   var branching = Branching(piece), steps = 1_000 * piece.puzzle.arcs.size, round = 0
   while best.cost > lower_bound {
     if table is some(due) and due.steps <= 8 * steps {
       meter.spend(due.steps)
-      best.offer(piece, due.solve(piece.puzzle), edit meter)
-      return
+      lightest = due.solve(piece.puzzle)
+      least = lightest.cost(piece.puzzle)
+      best.offer(piece, lightest, edit meter)
+      return best.cost == least  // It isn't if the lightest cuts' loops were too long.
     }
 
     anneal(piece, round, steps, edit best, edit meter)
-    if best.cost == lower_bound or branching.explore(piece, steps, edit best, edit meter) { return }
+    if best.cost == lower_bound or branching.explore(piece, steps, edit best, edit meter) { break }
     steps *= 2
     round += 1
   }
+
+  true
 }
 
 // A way of finding the lightest cuts whose cost is known beforehand.

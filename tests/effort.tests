@@ -180,3 +180,27 @@ test "a tangle that's far too large to settle gets lighter in both modes" {
   mode = each(Mode.all)
   expect mode.plan(graph, effort: thorough / 20).cost < mode.plan(graph).cost
 }
+
+// The lightest cuts are the parallel edges, each of whose loops is the whole ring. The ordinary
+// search cuts one heavier edge instead, unless it has a packing.
+fn ring_with_bundle(length: Size, width: Size, is_rest_protected: Bool) -> List<Edge<Int>> {
+  var edges = List.filled_by(length, from => Edge<Int> {
+    from,
+    to: (from + 1) % length,
+    weight: width * if from == 1 { 5 } else if from == 2 { 2 } else { 10 },
+    is_protected: is_rest_protected and 3 < from < length - 1,
+  })
+
+  edges[0].weight = 1
+  edges + List.filled(width - 1, edges[0])
+}
+
+test "lighter cuts whose loops would take gigabytes are passed over, and there's no mark" {
+  is_rest_protected = each(false, true)
+  small = ring_with_bundle(100, 100, is_rest_protected)
+  expect cut_edges(small, packing_limit: 0).cost == 200
+  expect figures(cut_edges(small, packing_limit: 0, effort: thorough)) == (100, 0, true)
+
+  large = ring_with_bundle(10_000, 50_000, is_rest_protected)
+  expect figures(cut_edges(large, packing_limit: 0, effort: thorough / 10)) == (100_000, 0, false)
+}
