@@ -36,7 +36,7 @@ pub const default_packing_limit = 20_000_000
 
 // An effort that takes a few seconds at most for each tangle. It settles every tangle of up to 20
 // nodes, and every one of up to 1,000 edges in which at most 16 items may be removed.
-pub const thorough = 1_200_000_000
+pub const thorough = 1_000_000_000
 
 // Chooses edges to remove. Each cut's `index` is a position in `edges`.
 pub fn cut_edges<N: Key + Copy + Owned>(

@@ -1,4 +1,4 @@
-// Large graphs of several shapes, for the benchmark and for test/large.stet.
+// Graphs of several shapes, for the benchmarks and the tests.
 import cyclebreaker { Edge }
 import random
 
@@ -64,5 +64,30 @@ pub fn bundles(seed: u64, width: Size) -> List<Edge<Int>> {
   }
 
   if rng.below(2) == 0 { rng.shuffle(edit edges) }
+  edges
+}
+
+// Each node has three edges out, and there's no good place to cut. The names start at 100.
+pub fn knot(node_count: Size) -> List<Edge<Int>> {
+  var edges = List<Edge<Int>>()
+  for v in 0..node_count {
+    for to in [v + 1, 7 * v + 3, 13 * v + 5] {
+      edges.push(Edge { from: 100 + v, to: 100 + to % node_count })
+    }
+  }
+
+  edges
+}
+
+// A season in which each pair of teams has met once.
+pub fn league(team_count: Size) -> List<Edge<Int>> {
+  var edges = List<Edge<Int>>()
+  for a in 0..team_count {
+    for b in a + 1..team_count {
+      (from, to) = if (a * b + 5 * a + b) % 7 < 4 { (a, b) } else { (b, a) }
+      edges.push(Edge { from, to, weight: 1 + (a + b) % 4 })
+    }
+  }
+
   edges
 }

@@ -1,5 +1,6 @@
 import cyclebreaker { Edge, Node, Plan, cut_edges, cut_nodes, thorough }
 import random
+import ../bench/shapes { knot, league }
 import ./graphs { Graph, Mode, Spread }
 import ./helpers { edge, node, protected }
 import ./model
@@ -35,12 +36,12 @@ test "thorough effort finds lighter edges to cut" {
 }
 
 test "a league of 20 is settled above its bound" {
-  expect figures(cut_edges(graphs.league(20))) == (115, 95, false)
-  expect figures(cut_edges(graphs.league(20), effort: thorough)) == (113, 95, true)
+  expect figures(cut_edges(league(20))) == (115, 95, false)
+  expect figures(cut_edges(league(20), effort: thorough)) == (113, 95, true)
 }
 
 test "a league of 20 is settled however many matches it has" {
-  season = graphs.league(20)
+  season = league(20)
   edges = List.filled_by(100 * season.size, at => season[at % season.size])
   plan = cut_edges(edges, packing_limit: 0, effort: thorough)
   expect figures(plan) == (11_300, 0, true)
@@ -154,22 +155,10 @@ test "a long ring is settled without a packing" {
   expect figures(cut_edges(edges, packing_limit: 0, effort: thorough)) == (5, 0, true)
 }
 
-// Each of these nodes has three edges out, and none is a good place to cut.
-fn knot(node_count: Size) -> List<Edge<Int>> {
-  var edges = List<Edge<Int>>()
-  for v in 0..node_count {
-    for to in [v + 1, 7 * v + 3, 13 * v + 5] {
-      edges.push(Edge { from: 100 + v, to: 100 + to % node_count })
-    }
-  }
-
-  edges
-}
-
 test "a hard tangle gets lighter, and leaves the next its whole effort" {
-  edges = knot(1_000) + graphs.league(20)
+  edges = knot(1_000) + league(20)
   quick = cut_edges(edges)
-  plan = cut_edges(edges, effort: thorough / 20)
+  plan = cut_edges(edges, effort: thorough / 10)
   expect plan.tangles[0].cost < quick.tangles[0].cost and not plan.tangles[0].is_lightest
   expect plan.tangles[1].cost == 113 and plan.tangles[1].is_lightest and not plan.is_lightest
 }

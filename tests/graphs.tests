@@ -83,16 +83,3 @@ pub fn clusters(seed: u64, spread: Spread) -> Graph {
   graph.edges.retain(edge => cluster_of[edge.from] <= cluster_of[edge.to])
   graph
 }
-
-// A season in which each pair of teams has met once, as in the ticket that asked for effort.
-pub fn league(team_count: Size) -> List<Edge<Int>> {
-  var edges = List<Edge<Int>>()
-  for a in 0..team_count {
-    for b in a + 1..team_count {
-      (from, to) = if (a * b + 5 * a + b) % 7 < 4 { (a, b) } else { (b, a) }
-      edges.push(Edge { from, to, weight: 1 + (a + b) % 4 })
-    }
-  }
-
-  edges
-}
