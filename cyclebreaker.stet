@@ -68,6 +68,21 @@ pub fn cut_edges<N: Key + Copy + Owned>(
     }
   }
 
+  claim if succeeds {
+    promises.is_split_by_tangle(result)
+      and promises.is_marked_for(result, effort)
+      and (every tangle in result.tangles {
+        tangle.cost == promises.edge_cost(edges, promises.removed_in(result.cuts, tangle))
+      })
+  }
+
+  // A mark that took a search is only tested.
+  claim if succeeds and effort == 0 and result.is_lightest {
+    every other: List<Size> {
+      if promises.is_edge_solution(edges, other) { result.cost <= promises.edge_cost(edges, other) }
+    }
+  }
+
   claim if fails :protected_loop(steps) { promises.is_protected_loop(edges, steps) }
   claim if fails :too_heavy { promises.are_edges_too_heavy(edges) }
   claim if fails :too_large {
@@ -93,14 +108,15 @@ pub fn cut_edges<N: Key + Copy + Owned>(
   plan = solve.solve(numbered, packing_limit, effort)
   prove plan.cuts.is_empty() or promises.is_loop(edges, plan.cuts[0].restores)
   proof transfer.edge_loads_agree(edges, numbered, plan.packing)
-  spec order = plan.order
+  spec unnamed = plan
   named = with_names(plan, names)
+  proof transfer.tangles_agree(numbered, unnamed, named, effort)
   proof transfer.edge_orders_agree(
     edges,
     names.keys(),
     numbered,
     removed_by(named.cuts),
-    order,
+    unnamed.order,
     named.order,
   )
   named
@@ -134,6 +150,23 @@ pub fn cut_nodes<N: Key + Copy + Owned>(
     every other: List<Size> {
       if promises.is_node_solution(nodes, edges, other) {
         result.lower_bound <= promises.node_cost(nodes, other)
+      }
+    }
+  }
+
+  claim if succeeds {
+    promises.is_split_by_tangle(result)
+      and promises.is_marked_for(result, effort)
+      and (every tangle in result.tangles {
+        tangle.cost == promises.node_cost(nodes, promises.removed_in(result.cuts, tangle))
+      })
+  }
+
+  // A mark that took a search is only tested.
+  claim if succeeds and effort == 0 and result.is_lightest {
+    every other: List<Size> {
+      if promises.is_node_solution(nodes, edges, other) {
+        result.cost <= promises.node_cost(nodes, other)
       }
     }
   }
@@ -176,14 +209,15 @@ pub fn cut_nodes<N: Key + Copy + Owned>(
 
   prove plan.cuts.is_empty() or promises.is_loop(edges, plan.cuts[0].restores)
   proof transfer.node_loads_agree(nodes, edges, numbered, plan.packing)
-  spec order = plan.order
+  spec unnamed = plan
   named = with_names(plan, names)
+  proof transfer.tangles_agree(numbered, unnamed, named, effort)
   proof transfer.node_orders_agree(
     nodes,
     edges,
     numbered,
     removed_by(named.cuts),
-    order,
+    unnamed.order,
     named.order,
   )
   named

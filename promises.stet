@@ -1,6 +1,6 @@
 // The terms in which the package's claims are stated. They speak only of the caller's own edges,
 // and share nothing with the solver. `removed` is a list of positions in the input.
-import ./cyclebreaker { Cut, Edge, Node, PackedLoop }
+import ./cyclebreaker { Cut, Edge, Node, PackedLoop, Plan, Tangle }
 
 // Each edge ends where the next begins, and the last ends where the first begins.
 pub spec fn is_loop<N: Key + Owned>(edges: [Edge<N>], steps: [Size]) -> Bool {
@@ -219,3 +219,30 @@ pub spec fn fits_nodes<N: Key + Owned>(
 }
 
 pub spec fn total_length(packing: [PackedLoop]) -> Int { packing.sum(packed => packed.edges.size) }
+
+// The positions that one tangle's cuts remove.
+pub spec fn removed_in<N: Key + Owned>(cuts: [Cut], tangle: Tangle<N>) -> [Size] {
+  tangle.cut_positions.map(position => if position < cuts.size { cuts[position].index } else { 0 })
+}
+
+// Every cut is in exactly one tangle, and the tangles' costs and bounds add up to the plan's.
+pub spec fn is_split_by_tangle<N: Key + Owned>(plan: Plan<N>) -> Bool {
+  (every position in 0..plan.cuts.size {
+    plan.tangles.sum(tangle => tangle.cut_positions.count(listed => listed == position)) == 1
+  })
+    and (every tangle in plan.tangles {
+      every position in tangle.cut_positions { position < plan.cuts.size }
+    })
+    and plan.cost == plan.tangles.sum(tangle => tangle.cost)
+    and plan.lower_bound == plan.tangles.sum(tangle => tangle.lower_bound)
+}
+
+// The plan is marked exactly when all its tangles are. One whose cost equals its bound is marked,
+// and at effort 0 no other is.
+pub spec fn is_marked_for<N: Key + Owned>(plan: Plan<N>, effort: Int) -> Bool {
+  plan.is_lightest == plan.tangles.all(tangle => tangle.is_lightest)
+    and (every tangle in plan.tangles {
+      (tangle.is_lightest or tangle.cost != tangle.lower_bound)
+        and (effort > 0 or tangle.is_lightest == (tangle.cost == tangle.lower_bound))
+    })
+}

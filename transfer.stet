@@ -1,6 +1,7 @@
 // Proves that what holds of the numbered graph holds of the caller's own.
-import ./cyclebreaker { Cut, Edge, Node, PackedLoop }
+import ./cyclebreaker { Cut, Edge, Effort, Node, PackedLoop, Plan, Tangle }
 import ./promises
+import ./solver/accounts
 import ./solver/bound
 import ./solver/puzzle { Arc, Puzzle }
 import ./solver/solve
@@ -198,4 +199,34 @@ pub proof fn node_loads_agree<N: Key + Owned>(
   prove every n, node in nodes {
     promises.node_load(edges, packing, node.name) == bound.load(puzzle, packing, n)
   }
+}
+
+// The tangles differ only in what their nodes are called.
+pub spec fn are_alike<N: Key + Owned>(named: [Tangle<N>], numbered: [Tangle<Size>]) -> Bool {
+  named.size == numbered.size
+    and (every at, tangle in named {
+      tangle.cut_positions == numbered[at].cut_positions
+        and tangle.cost == numbered[at].cost
+        and tangle.lower_bound == numbered[at].lower_bound
+        and tangle.is_lightest == numbered[at].is_lightest
+    })
+}
+
+pub proof fn tangles_agree<N: Key + Owned>(
+  puzzle: Puzzle,
+  plan: Plan<Size>,
+  named: Plan<N>,
+  effort: Effort,
+) {
+  require accounts.adds_up(puzzle, plan), accounts.are_right_marks(plan, effort > 0)
+  require are_alike(named.tangles, plan.tangles), named.cuts == plan.cuts
+  require named.cost == plan.cost, named.lower_bound == plan.lower_bound
+  require named.is_lightest == plan.is_lightest
+  claim promises.is_split_by_tangle(named)
+  claim promises.is_marked_for(named, effort)
+  claim every tangle in named.tangles {
+    tangle.cost == verify.weight_of(puzzle, promises.removed_in(named.cuts, tangle))
+  }
+
+  claim if effort == 0 and named.is_lightest { named.cost == named.lower_bound }
 }

@@ -1,4 +1,5 @@
 // Runs the solver's steps in turn.
+import ./accounts
 import ./bound
 import ./edge_order
 import ./lightest
@@ -45,6 +46,10 @@ pub fn solve(puzzle: Puzzle, packing_limit: Size, effort: Effort) -> Plan<Size> 
       and result.packing.sum(packed => packed.edges.size) <= packing_limit
   }
 
+  claim if succeeds {
+    accounts.adds_up(puzzle, result) and accounts.are_right_marks(result, effort > 0)
+  }
+
   claim if fails :protected_loop(steps) { puzzle.mode is :edges and verify.is_stuck(puzzle, steps) }
   claim if fails :pinned_loop(steps) { puzzle.mode is :nodes and verify.is_stuck(puzzle, steps) }
   claim (fails :too_large) == is_too_large(puzzle)
@@ -57,6 +62,10 @@ pub fn solve(puzzle: Puzzle, packing_limit: Size, effort: Effort) -> Plan<Size> 
   if not verify.check_cuts(puzzle, plan) { panic("the solver's cuts or order break a rule") }
   if not bound.check_packing(puzzle, plan.packing, plan.lower_bound) {
     panic("the solver's packing doesn't fit")
+  }
+
+  if not accounts.check_totals(puzzle, plan) or not accounts.check_marks(plan, effort > 0) {
+    panic("the solver's tangles don't match its plan")
   }
 
   plan
