@@ -1,7 +1,10 @@
 # Notes
 
 ## Open questions about the spec
-None.
+- **What if a tangle's lightest cuts have loops that would exhaust memory?** Every cut's loop is
+  listed, and no effort may exhaust memory. Yet on a ring of 10,000 edges, 50,000 light parallel cuts
+  would take 4 GB where one heavier cut takes 80 KB. So the search passes over such cuts (the last
+  rule below). The alternative is to let the caller raise that limit, as with `packing_limit`.
 
 ## Rules that must always hold
 They hold at any effort.
@@ -35,14 +38,6 @@ They hold at any effort.
   loop of nodes that have to stay.
 - Every cut's loop is listed. It repeats no node, and is short but not always the shortest.
 - The ordinary search doesn't stop early. Effort only limits the search that follows it.
-- A tangle is a largest group of nodes that all reach each other along the input's edges, and that
-  holds a loop. Tangles are listed in the order of their first edges.
-- At effort 0, a tangle is marked exactly when its cost equals its bound. A plan is marked exactly
-  when all its tangles are.
-- Each unmarked tangle gets the whole effort, which counts work and never the clock.
-- More effort never makes a tangle heavier or takes its mark away, and changes its cuts only for
-  strictly lighter ones. It changes no refusal, packing or bound.
-- `thorough` settles every tangle of up to 20 nodes, and every one of up to 1,000 edges in which at
-  most 16 items may be removed. It adds at most about 5 seconds for a tangle of up to 150,000 edges.
-- No effort may exhaust memory. So lighter cuts are passed over, and the tangle stays unmarked, if
-  they'd lengthen its listed loops by more than 20 million edges plus 20 for each edge that it has.
+- Lighter cuts are passed over, and the tangle stays unmarked, if they'd lengthen its listed loops by
+  more than 20 million edges plus 20 for each edge that it has. That never applies to a tangle that
+  `thorough` promises to settle.

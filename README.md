@@ -1,5 +1,5 @@
 # cyclebreaker
-Chooses a light set of edges or nodes whose removal leaves a directed graph without loops. It never cuts what you protect, shows the loop that makes each cut necessary, and says how far from the best its answer can be.
+Chooses a light set of edges or nodes whose removal leaves a directed graph without loops. It never cuts what you protect, shows the loop that makes each cut necessary, and says how far from the best its answer can be. It splits its answer by tangle, and searches for the lightest one on request.
 
 Add it to a Stet program with `stet add PATH/TO/THIS/FOLDER local/cyclebreaker`.
 
@@ -31,7 +31,7 @@ fn main() {
 drop billing -> users, because of billing -> users -> orders -> billing
 that costs 9, and nothing costs less than 9
 ```
-demo/main.stet uses both modes.
+demo/main.stet uses both modes, and prints each plan by tangle.
 
 ## Calls
 | Call | What it does |
@@ -50,6 +50,18 @@ An `Edge` has `from` and `to`, and a `Node` has a `name`. Names can be of any ty
 | `order` | The nodes that remain, once each, ordered so that every remaining edge points forward. In `cut_edges`, the cuts are exactly the edges that don't. |
 | `lower_bound` | No way of breaking the loops costs less. If it equals `cost`, the plan is the best there is. |
 | `packing` | The evidence for that: loops with amounts that add up to the bound, and load nothing removable beyond its weight. |
+| `tangles` | The graph's tangles, in the order of their first edges in the input. |
+| `is_lightest` | Whether every tangle is marked, so that no way of breaking the loops costs less. |
+
+A tangle is a largest group of nodes that all reach each other along the edges, protected or not, and that holds a loop. One node with a self-loop counts. No loop leaves a tangle, so each is a separate job.
+
+| A tangle's field | What it holds |
+|-|-|
+| `nodes` | Its nodes, removed ones too, in the order of `nodes`, or of first mention in `cut_edges`. |
+| `cut_positions` | Where its cuts are in the plan's `cuts`, in that order: `plan.cuts[position]`. |
+| `cost` | The total weight of those cuts. |
+| `lower_bound` | What the packing's loops in it add up to. |
+| `is_lightest` | The mark that its cuts are known to be the lightest possible. Without it, they still may be. |
 
 | A `Refusal` | When |
 |-|-|
@@ -90,8 +102,35 @@ A node with more than 512 edges in or out is searched a part at a time, which ke
 
 Each cut takes a search, and its loop is listed in full, so many cuts with very long loops take time and memory to match: 8,000 cuts whose loops average 4,000 edges take 1 GB. The packing stops once its loops have 20 million edges between them, which leaves the bound true but weaker, and may leave the plan heavier. Both calls take a `packing_limit` to change that. 0 skips the packing, and then nothing limits how far the plan can be from the lightest.
 
+## Asking for the lightest plan
+Both calls take an `effort`, a whole number from 0, as in `cut_edges(edges, effort: thorough)`. At the default of 0, a tangle is marked just when its cost equals its bound. Above 0, each unmarked tangle is searched for lighter cuts, and gets the whole effort to itself. It's marked if that settles the matter, and otherwise keeps the lightest cuts found.
+
+Effort counts steps and never the clock, so the same input and settings give the same plan. More of it never makes a tangle heavier or takes its mark away, and only changes its cuts for strictly lighter ones. It changes no refusal, packing or bound, so a marked tangle may cost more than its bound.
+
+`thorough` is an effort of a billion. With any weights and any packing limit, it settles:
+- every tangle of up to 20 nodes;
+- every tangle of up to 1,000 edges in which at most 16 items may be removed.
+
+It often settles larger ones that are sparse. It adds at most about 5 seconds for a tangle of up to 150,000 edges, settled or not: the slowest shape that was tried added 3 s. That's for each tangle, so hard ones add up: the layers above have 556 tangles, and took up to two minutes. These are from bench/effort.stet, on one core. Edges have drawn weights, except in the knot, and nodes weigh 1.
+
+| Graph | Call | Cost saved | Marked at effort 0 | Marked at `thorough` | Time added to each |
+|-|-|-:|-:|-:|-:|
+| 100 seasons of 10 teams | `cut_edges` | 1.1% | 32 | 100 | 0.04 ms |
+| 100 seasons of 20 teams | `cut_edges` | 2.4% | 0 | 100 | 70 ms |
+| 10 seasons of 30 teams | `cut_edges` | 3.0% | 0 | 0 | 0.5 s |
+| Random, 100 nodes and 250 edges | `cut_edges` | None | No | Yes | 6 ms |
+| | `cut_nodes` | None | No | Yes | 0.3 s |
+| Random, 1,000 nodes and 4,000 edges | `cut_edges` | 3.0% | No | No | 1.4 s |
+| | `cut_nodes` | 7.4% | No | No | 0.7 s |
+| A knot of 10,000 nodes and 30,000 edges | `cut_edges` | 24% | No | No | 0.6 s |
+| | `cut_nodes` | 7.0% | No | No | 0.9 s |
+| Random, 50,000 nodes and 150,000 edges | `cut_edges` | 1.3% | No | No | 2.6 s |
+| | `cut_nodes` | 2.3% | No | No | 1.7 s |
+
+A tangle with at most 22 removable items, or 22 nodes in `cut_edges`, is settled by a table of up to 32 MB. Any other gets simulated annealing and branch and bound in turns. On one that's too hard, the time grows with the effort, so `Int.max_value()` may never return, but the memory doesn't. To keep it so, lighter cuts are passed over if their loops would be far too long to list (NOTES.md has the limit). A tangle needs an effort of some thousands for each of its edges before it's likely to gain anything, so one of a million edges needs more than `thorough`.
+
 ## What's proved, and what's tested
-The search itself isn't proved. Its answer is **checked on every call**, and a wrong one would panic. What's **proved** is that an answer which passes those checks keeps these rules, in both modes and in terms of your own edges and nodes (promises.stet defines the terms):
+The search itself isn't proved. Its answer is **checked on every call**, and a wrong one would panic. What's **proved** is that an answer which passes those checks keeps these rules, in both modes, at any effort and in terms of your own edges and nodes (promises.stet defines the terms):
 - What remains has no loop.
 - Each cut's loop is real, starts at that cut, and is broken by no other cut.
 - No protected edge or node is removed, and nor is either end of a protected edge.
@@ -99,6 +138,9 @@ The search itself isn't proved. Its answer is **checked on every call**, and a w
 - `order` has each remaining node once and nothing else, and every remaining edge points forward in it. In `cut_edges`, no cut edge does.
 - No way of breaking every loop that respects the protections costs less than the lower bound.
 - The loops in `packing` are real, their amounts add up to the bound, and they load nothing removable beyond its weight.
+- Every cut is listed in exactly one tangle, a tangle's cost is the weight of the cuts that it lists, and the tangles' costs and bounds add up to the plan's.
+- The plan is marked exactly when all its tangles are. A tangle whose cost equals its bound is marked, and at effort 0 no other is.
+- At effort 0, if the plan is marked, no way of breaking every loop that respects the protections costs less.
 - A loop that's given as a reason for refusing is real, and nothing on it may be removed.
 
 These are **proved of the code itself,** and rest on no check of the search:
@@ -111,8 +153,11 @@ So if your input is well formed, within the limits and has any solution, you are
 **Where the proofs stop.** They cover calls that return, so they don't rule out a panic or a search that never ends. They're checked for names that are Ints, Texts, or records of a Text and an Int (proved.stet). For another type of name, put a claim on your own function that makes the call.
 
 The rest is **only tested**:
+- **That a mark is true when it took effort, or is one tangle's in an unmarked plan.** No check on the call would catch a false one. Marks are compared with the model's minimum on drawn graphs of up to 10 nodes, and on those graphs with every edge split in two, which are mostly too large for the tables. Branch and bound is also compared with the tables on up to 14 nodes.
+- That the tangles have the right nodes, cuts, bounds and order, against a model.
+- That more effort never makes a plan heavier, and the other rules about effort above, on drawn graphs at rising efforts. That `thorough` settles what it promises is tested on drawn tangles of 20 nodes and of 16 items. test/effort.stet holds large, tiny and endless searches to limits on time and memory, with room for a slower machine.
 - That a call returns, with no overflow and no check that panics. Drawn graphs of up to 10 nodes are compared with a model that finds the true minimum, and those of 5 nodes also get weights up to the largest Int. Fixed graphs go up to a million edges (test/large.stet).
-- How light the plans are and how close the bounds, since a heavy plan and an empty packing would keep every rule above. Drawn graphs test the limit on the cost that's given above, and that loops which share nothing removable get the lightest plan. A test fails if a figure for cost or bound in either table above gets worse. The times aren't tested, except that graphs with huge hubs have 30 seconds each (test/hubs.stet).
+- How light the plans are and how close the bounds, since a heavy plan and an empty packing would keep every rule above. Drawn graphs test the limit on the cost that's given above, and that loops which share nothing removable get the lightest plan. A test fails if a figure for cost or bound in either table under "How good, and how fast" gets worse. Those times aren't tested, except that graphs with huge hubs have 30 seconds each (test/hubs.stet).
 - That in `cut_edges` no move of one node would lower the cost, that no more loops would fit in a full packing, and that no loop repeats a node.
 - That other names give the same answers as Ints, and that the weights which are ignored change nothing.
 - Which refusal you get when several apply, and the order of `nodes_of`.

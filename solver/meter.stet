@@ -1,4 +1,4 @@
-// Counts the work that's done on one tangle, in steps that take up to about a nanosecond each.
+// Counts the work that's done on one tangle, in steps that take roughly a nanosecond each.
 //
 // A search can't read its effort from here, but is only stopped by it. So one with more effort does
 // all that one with less did before it goes on, and can't end with a worse answer.
