@@ -1,13 +1,15 @@
 # Notes
 
 ## Open questions about the spec
-- **What if a tangle's lightest cuts have loops that would exhaust memory?** Every cut's loop is
-  listed, and no effort may exhaust memory. Yet on a ring of 10,000 edges, 50,000 light parallel cuts
-  would take 4 GB where one heavier cut takes 80 KB. So the search passes over such cuts (the last
-  rule below). The alternative is to let the caller raise that limit, as with `packing_limit`.
+- **Where should a leader go if a remaining edge leads into it?** The ticket moves every leader to the
+  front, but with a→b and the leader b, that would point a→b backward and break rule 7. The rule is
+  kept: b waits for a, and the call isn't refused (see the rules on leaders below). The other nodes
+  keep their sequence, so such a leader can stay far from the front. The alternative is to pull
+  whatever leads into it forward too, which would reorder the other nodes, and put some of them ahead
+  of leaders that could have come first.
 
 ## Rules that must always hold
-They hold at any effort.
+They hold at any effort, and with any leaders.
 
 1. Once I remove what the plan says, no loop is left.
 2. I never give up anything needlessly: putting back any one cut brings back the loop shown with it.
@@ -23,6 +25,9 @@ They hold at any effort.
    protections costs less.
 10. Every cut is in exactly one tangle, and the tangles' costs and bounds add up to the plan's.
 11. Asking for more effort never gives me a heavier plan.
+12. Naming leaders never changes what I give up, or what it costs.
+13. If I name no leaders, they cost me nothing: the plan and its speed are as if there were no such
+    setting.
 
 ## Other rules
 - The same input and settings always give the same plan.
@@ -41,3 +46,7 @@ They hold at any effort.
 - Lighter cuts are passed over, and the tangle stays unmarked, if they'd lengthen its listed loops by
   more than 20 million edges plus 20 for each edge that it has. That never applies to a tangle that
   `thorough` promises to settle.
+- Each place in the order goes to the first leader that's free to take it, or else to the next of the
+  other nodes. A node is free once every remaining edge into it comes from a node that's placed.
+- So the leaders come first and in the sequence given whenever rule 7 allows that. One that has to
+  wait doesn't hold up those named after it, and the other nodes always keep their sequence.
