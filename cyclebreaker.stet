@@ -39,10 +39,15 @@ pub const default_packing_limit = 20_000_000
 pub const thorough = 1_000_000_000
 
 // Chooses edges to remove. Each cut's `index` is a position in `edges`.
+//
+// `leaders` head the plan's order, in the sequence given, and change nothing else. Every remaining
+// edge still points forward, so a leader waits for the nodes that lead into it. A name that isn't
+// in the order is passed over.
 pub fn cut_edges<N: Key + Copy + Owned>(
   edges: [Edge<N>],
   packing_limit: Size = default_packing_limit,
   effort: Effort = 0,
+  leaders: [N] = [],
 ) -> Plan<N> fails Refusal uses nothing {
   claim if succeeds {
     promises.is_edge_solution(edges, removed_by(result.cuts))
@@ -105,7 +110,7 @@ pub fn cut_edges<N: Key + Copy + Owned>(
   names = names_in(edges)
   numbered = edge_puzzle(edges, names)
   proof transfer.edge_terms_agree(edges, numbered)
-  plan = solve.solve(numbered, packing_limit, effort)
+  plan = solve.solve(numbered, packing_limit, effort, numbers_of(leaders, names))
   prove plan.cuts.is_empty() or promises.is_loop(edges, plan.cuts[0].restores)
   proof transfer.edge_loads_agree(edges, numbered, plan.packing)
   spec unnamed = plan
@@ -123,12 +128,14 @@ pub fn cut_edges<N: Key + Copy + Owned>(
 }
 
 // Chooses nodes to remove. Each cut's `index` is a position in `nodes`, and the edges' weights play
-// no part. A node takes its edges with it, so both ends of a protected edge stay.
+// no part. A node takes its edges with it, so both ends of a protected edge stay. `leaders` are as
+// in `cut_edges`.
 pub fn cut_nodes<N: Key + Copy + Owned>(
   nodes: [Node<N>],
   edges: [Edge<N>],
   packing_limit: Size = default_packing_limit,
   effort: Effort = 0,
+  leaders: [N] = [],
 ) -> Plan<N> fails Refusal uses nothing {
   claim if succeeds {
     promises.is_node_solution(nodes, edges, removed_by(result.cuts))
@@ -197,7 +204,12 @@ pub fn cut_nodes<N: Key + Copy + Owned>(
   names = listed_names(nodes, edges)
   numbered = node_puzzle(nodes, edges, names)
   proof transfer.node_terms_agree(nodes, edges, numbered)
-  plan = solve.solve(numbered, packing_limit, effort) catch :pinned_loop(found) {
+  plan = solve.solve(
+    numbered,
+    packing_limit,
+    effort,
+    numbers_of(leaders, names),
+  ) catch :pinned_loop(found) {
     // A loop of protected edges is the plainer reason, so it's given whenever there is one.
     by_edge = edge_puzzle(edges, names)
 
@@ -327,6 +339,12 @@ fn arcs_of<N: Key + Copy + Owned>(edges: [Edge<N>], names: Set<N>) -> List<Arc> 
     from: names.position(edge.from) else panic("every node has a name"),
     to: names.position(edge.to) else panic("every node has a name"),
   })
+}
+
+// The leaders' positions in `names`. Any other is passed over, so that one list can serve many
+// graphs.
+fn numbers_of<N: Key + Copy + Owned>(leaders: [N], names: Set<N>) -> List<Size> {
+  leaders.filter_map(name => names.position(name).map(position => Size(position)))
 }
 
 fn with_names<N: Key + Copy + Owned>(take plan: Plan<Size>, names: Set<N>) -> Plan<N> {

@@ -11,9 +11,10 @@ fn call_each<N: Key + Copy + Owned>(
   steps: Loop,
   packing_limit: Size,
   effort: Effort,
+  leaders: [N],
 ) {
-  _ = cyclebreaker.cut_edges(edges, packing_limit, effort)
-  _ = cyclebreaker.cut_nodes(nodes, edges, packing_limit, effort)
+  _ = cyclebreaker.cut_edges(edges, packing_limit, effort, leaders)
+  _ = cyclebreaker.cut_nodes(nodes, edges, packing_limit, effort, leaders)
   _ = cyclebreaker.nodes_of(edges)
   _ = cyclebreaker.names_along(edges, steps)
 }
@@ -24,8 +25,9 @@ pub fn with_ints(
   steps: Loop,
   packing_limit: Size,
   effort: Effort,
+  leaders: [Int],
 ) fails Refusal {
-  call_each(nodes, edges, steps, packing_limit, effort)
+  call_each(nodes, edges, steps, packing_limit, effort, leaders)
 }
 
 pub fn with_texts(
@@ -34,8 +36,9 @@ pub fn with_texts(
   steps: Loop,
   packing_limit: Size,
   effort: Effort,
+  leaders: [Text],
 ) fails Refusal {
-  call_each(nodes, edges, steps, packing_limit, effort)
+  call_each(nodes, edges, steps, packing_limit, effort, leaders)
 }
 
 pub fn with_records(
@@ -44,6 +47,7 @@ pub fn with_records(
   steps: Loop,
   packing_limit: Size,
   effort: Effort,
+  leaders: [Release],
 ) fails Refusal {
-  call_each(nodes, edges, steps, packing_limit, effort)
+  call_each(nodes, edges, steps, packing_limit, effort, leaders)
 }

@@ -2,6 +2,7 @@
 import ./accounts
 import ./bound
 import ./edge_order
+import ./leading
 import ./lightest
 import ./links { Links, max_count }
 import ./meter { Effort }
@@ -33,7 +34,8 @@ Refusal is Shown {
   }
 }
 
-pub fn solve(puzzle: Puzzle, packing_limit: Size, effort: Effort) -> Plan<Size> fails Refusal {
+pub fn solve(puzzle: Puzzle, packing_limit: Size, effort: Effort, leaders: [Size]) -> Plan<Size>
+    fails Refusal {
   claim if succeeds { verify.are_right_cuts(puzzle, result.cuts, result.cost) }
   claim if succeeds {
     verify.is_right_order(puzzle, verify.indexes(result.cuts), result.order)
@@ -58,7 +60,8 @@ pub fn solve(puzzle: Puzzle, packing_limit: Size, effort: Effort) -> Plan<Size> 
 
   refuse_if_too_big(puzzle)
   refuse_if_stuck(puzzle)
-  plan = propose(puzzle, packing_limit, effort)
+  var plan = propose(puzzle, packing_limit, effort)
+  if not leaders.is_empty() { plan.order = leading.led_order(puzzle, plan, leaders) }
   if not verify.check_cuts(puzzle, plan) { panic("the solver's cuts or order break a rule") }
   if not bound.check_packing(puzzle, plan.packing, plan.lower_bound) {
     panic("the solver's packing doesn't fit")

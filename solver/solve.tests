@@ -5,7 +5,7 @@ fn loose_nodes(node_count: Size) -> Puzzle {
 
 test "a graph may have 2^30 nodes, and no more" {
   expect refuse_if_too_big(loose_nodes(1 << 30)) succeeds
-  expect solve(loose_nodes((1 << 30) + 1), 0, 0) fails :too_large
+  expect solve(loose_nodes((1 << 30) + 1), 0, 0, []) fails :too_large
 }
 
 fn message(refusal: Refusal) -> Text { "{refusal}" }

@@ -1,0 +1,87 @@
+import cyclebreaker { Edge, cut_edges, cut_nodes, thorough }
+import ./helpers { edge, node, protected }
+
+fn names(words: Str) -> List<Text> { words.words().map(word => Text(word)) }
+
+fn order_of(edges: [Edge<Text>], leaders: Str) -> Text {
+  cut_edges(edges, leaders: names(leaders)).order.join(" ")
+}
+
+test "a leader moves to the front" {
+  edges = [edge("a", "c"), edge("b", "c"), edge("c", "d")]
+  expect cut_edges(edges).order == ["b", "a", "c", "d"]
+
+  plan = cut_edges(edges, leaders: ["a"])
+  expect plan.order == ["a", "b", "c", "d"] and plan.cuts == []
+}
+
+fn funnel() -> List<Edge<Text>> {
+  [edge("a", "d"), edge("b", "d"), edge("c", "d"), edge("d", "e")]
+}
+
+test "leaders go in the sequence given, and the others keep theirs" {
+  expect order_of(funnel(), each("", "c")) == "c b a d e"
+  expect order_of(funnel(), "a") == "a c b d e"
+  expect order_of(funnel(), "b a") == "b a c d e"
+}
+
+test "an unknown name is passed over, and a repeated one counts where it's first given" {
+  expect order_of(funnel(), "a z b a") == "a b c d e"
+  expect order_of([], "a z b a") == ""
+}
+
+test "a cut edge doesn't hold a leader back, and the tangles stay as they are" {
+  edges = [edge("a", "b", 3), edge("b", "a", 7), edge("c", "d", 2), edge("d", "c", 5)]
+  (leaders, order) = each(("", "d c b a"), ("b", "b d c a"), ("b a", "b a d c"))
+  plan = cut_edges(edges, leaders: names(leaders))
+  expect plan.order == names(order)
+  expect plan.cuts.map(cut => cut.index) == [0, 2] and plan.cost == 5
+  expect plan.tangles.map(tangle => tangle.nodes) == [["a", "b"], ["c", "d"]]
+  expect plan.tangles.all(tangle => tangle.is_lightest)
+}
+
+test "leaders head the order that effort has found" {
+  edges = [
+    edge("a", "b", 9),
+    edge("a", "c", 7),
+    edge("b", "c", 4),
+    edge("c", "a", 7),
+    edge("c", "d", 7),
+    edge("d", "a", 3),
+    edge("d", "b", 3),
+    edge("e", "f", 1),
+  ]
+
+  (leaders, order) = each(("", "e f c d a b"), ("c", "c e f d a b"))
+  plan = cut_edges(edges, effort: thorough, leaders: names(leaders))
+  expect plan.order == names(order)
+  expect plan.cuts.map(cut => cut.index) == [1, 2] and plan.cost == 11 and plan.is_lightest
+}
+
+test "leaders head the nodes that remain, and a removed one is passed over" {
+  nodes = [node("a", 5), node("b"), node("c"), node("d"), node("e")]
+  edges = [edge("a", "b"), edge("b", "a"), edge("a", "c"), edge("d", "c")]
+  (leaders, order) = each(("", "e d a c"), ("a d", "a d e c"), ("b", "e d a c"), ("b a", "a e d c"))
+  plan = cut_nodes(nodes, edges, leaders: names(leaders))
+  expect plan.order == names(order)
+  expect plan.cuts.map(cut => cut.index) == [1] and plan.cost == 1
+}
+
+test "a refusal is the same with a leader" {
+  edges = [protected("a", "b"), protected("b", "a"), edge("c", "a")]
+  expect cut_edges(edges, leaders: names(each("", "c"))) fails :protected_loop([0, 1])
+}
+
+test "a leader waits for the nodes that lead into it, and no longer" {
+  expect order_of([edge("a", "b")], each("b", "b a")) == "a b"
+  expect order_of([edge("a", "b", 3), edge("b", "a", 7)], "a") == "b a"
+
+  edges = [edge("a", "b"), edge("a", "c"), edge("a", "d")]
+  expect order_of(edges, "") == "a d c b"
+  expect order_of(edges, "b") == "a b d c"
+}
+
+test "a leader that waits holds up no later one, and doesn't reorder the others" {
+  expect order_of(funnel(), "e d a") == "a c b d e"
+  expect order_of([edge("a", "b"), edge("c", "d")], each("", "b")) == "c d a b"
+}
