@@ -24,10 +24,11 @@ pub fn Mode.plan(
   graph: Graph,
   packing_limit: Size = default_packing_limit,
   effort: Effort = 0,
+  leaders: [Int] = [],
 ) -> Plan<Int> {
   match self {
-    :edges => cut_edges(graph.edges, packing_limit, effort)
-    :nodes => cut_nodes(graph.nodes, graph.edges, packing_limit, effort)
+    :edges => cut_edges(graph.edges, packing_limit, effort, leaders)
+    :nodes => cut_nodes(graph.nodes, graph.edges, packing_limit, effort, leaders)
   }
 }
 

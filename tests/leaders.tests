@@ -1,5 +1,8 @@
-import cyclebreaker { Edge, cut_edges, cut_nodes, thorough }
+import cyclebreaker { Edge, Plan, cut_edges, cut_nodes, default_packing_limit, thorough }
+import random
+import ./graphs { Graph, Mode, Spread }
 import ./helpers { edge, node, protected }
+import ./model
 
 fn names(words: Str) -> List<Text> { words.words().map(word => Text(word)) }
 
@@ -84,4 +87,67 @@ test "a leader waits for the nodes that lead into it, and no longer" {
 test "a leader that waits holds up no later one, and doesn't reorder the others" {
   expect order_of(funnel(), "e d a") == "a c b d e"
   expect order_of([edge("a", "b"), edge("c", "d")], each("", "b")) == "c d a b"
+}
+
+// Up to 12 names for a graph of ten nodes, so some are repeated and some are unknown.
+fn drawn_leaders(seed: u64) -> List<Int> {
+  var rng = random.new(seed)
+  count = rng.below(13)
+  List.filled_by(count, _ => rng.below(12))
+}
+
+test "leaders change nothing but the order, at any effort and packing limit" (
+  seed: u64,
+  leaders_seed: u64,
+  spread: Spread,
+  mode: Mode,
+  small_limit: u8?,
+  small_effort: u16,
+) {
+  graph = graphs.clusters(seed, spread)
+  leaders = drawn_leaders(leaders_seed)
+  limit: Size = small_limit else default_packing_limit
+  effort = each(0, Int(small_effort), thorough)
+  plain = mode.plan(graph, limit, effort) catch refusal {
+    _ = mode.plan(graph, limit, effort, leaders) catch led_refusal {
+      expect led_refusal == refusal
+      return
+    }
+
+    panic("leaders turned a refusal into a plan")
+  }
+
+  expect Plan { ..mode.plan(graph, limit, effort, leaders), order: plain.order } == plain
+}
+
+fn remaining_edges(mode: Mode, graph: Graph, plan: Plan<Int>) -> List<Edge<Int>> {
+  removed = plan.cuts.map(cut => cut.index)
+  match mode {
+    :edges => model.without_edges(graph.edges, removed)
+    :nodes => model.without_nodes(graph.edges, removed)
+  }
+}
+
+// Few edges leave most leaders free, and many make most of them wait.
+type EdgeCount = Int where 0 <= it <= 30
+
+test "the order matches the model, and no remaining edge points backward" (
+  seed: u64,
+  leaders_seed: u64,
+  edge_count: EdgeCount,
+  mode: Mode,
+) {
+  var graph = graphs.clusters(seed, :even)
+  graph.edges.truncate(edge_count)
+  leaders = drawn_leaders(leaders_seed)
+  plain = mode.plan(graph) catch :protected_loop(_) | :pinned_loop(_) { return }
+  remaining = remaining_edges(mode, graph, plain)
+  wanted = model.leaders_first(plain.order, leaders)
+
+  order = mode.plan(graph, leaders: leaders).order
+  expect order == model.first_free_order(wanted, remaining)
+  expect remaining.all(edge => model.points_forward(edge, order))
+  expect order.filter(name => not leaders.has(name))
+    == plain.order.filter(name => not leaders.has(name))
+  if remaining.all(edge => model.points_forward(edge, wanted)) { expect order == wanted }
 }

@@ -177,3 +177,22 @@ pub fn tangles(names: [Int], edges: [Edge<Int>]) -> List<List<Int>> {
 pub fn edges_within(edges: [Edge<Int>], group: [Int]) -> List<Edge<Int>> {
   edges.filter(edge => group.has(edge.from) and group.has(edge.to))
 }
+
+// The leaders that are in the order, each where it's first given, and then the other nodes.
+pub fn leaders_first(order: [Int], leaders: [Int]) -> List<Int> {
+  var front = List<Int>()
+  for name in leaders {
+    if order.has(name) and not front.has(name) { front.push(name) }
+  }
+
+  front + order.filter(name => not leaders.has(name))
+}
+
+// Gives each place to the first of `wanted` that no unplaced node leads into.
+pub fn first_free_order(wanted: [Int], edges: [Edge<Int>]) -> List<Int> {
+  first = wanted.first_where(name => {
+    not edges.any(edge => edge.to == name and wanted.has(edge.from))
+  }) else return []
+
+  [first] + first_free_order(wanted.filter(name => name != first), edges)
+}
