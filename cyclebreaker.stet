@@ -107,6 +107,11 @@ pub fn cut_edges<N: Key + Copy + Owned>(
   claim if succeeds and promises.is_edge_solution(edges, []) { result.cuts.is_empty() }
   claim if succeeds { result.lower_bound <= result.cost }
 
+  // The leaders play no part in choosing the cuts.
+  claim if succeeds {
+    result.cuts == solve.propose(edge_puzzle(edges, names_in(edges)), packing_limit, effort).cuts
+  }
+
   names = names_in(edges)
   numbered = edge_puzzle(edges, names)
   proof transfer.edge_terms_agree(edges, numbered)
@@ -200,6 +205,16 @@ pub fn cut_nodes<N: Key + Copy + Owned>(
 
   claim if succeeds and promises.is_node_solution(nodes, edges, []) { result.cuts.is_empty() }
   claim if succeeds { result.lower_bound <= result.cost }
+
+  // The leaders play no part in choosing the cuts.
+  claim if succeeds {
+    result.cuts
+      == solve.propose(
+        node_puzzle(nodes, edges, listed_names(nodes, edges)),
+        packing_limit,
+        effort,
+      ).cuts
+  }
 
   names = listed_names(nodes, edges)
   numbered = node_puzzle(nodes, edges, names)

@@ -5,6 +5,34 @@ import ./cyclebreaker { Edge, Effort, Loop, Node, Plan, Refusal }
 // A name with several parts.
 pub data Release { package: Text, version: Int }
 
+// Naming leaders never changes what I give up, or what it costs.
+fn leaders_keep_edge_cuts<N: Key + Copy + Owned>(
+  edges: [Edge<N>],
+  packing_limit: Size,
+  effort: Effort,
+  leaders: [N],
+) -> Bool {
+  claim if succeeds { result }
+
+  plain = cyclebreaker.cut_edges(edges, packing_limit, effort)
+  led = cyclebreaker.cut_edges(edges, packing_limit, effort, leaders)
+  led.cuts == plain.cuts and led.cost == plain.cost
+}
+
+fn leaders_keep_node_cuts<N: Key + Copy + Owned>(
+  nodes: [Node<N>],
+  edges: [Edge<N>],
+  packing_limit: Size,
+  effort: Effort,
+  leaders: [N],
+) -> Bool {
+  claim if succeeds { result }
+
+  plain = cyclebreaker.cut_nodes(nodes, edges, packing_limit, effort)
+  led = cyclebreaker.cut_nodes(nodes, edges, packing_limit, effort, leaders)
+  led.cuts == plain.cuts and led.cost == plain.cost
+}
+
 fn call_each<N: Key + Copy + Owned>(
   nodes: [Node<N>],
   edges: [Edge<N>],
@@ -17,6 +45,8 @@ fn call_each<N: Key + Copy + Owned>(
   _ = cyclebreaker.cut_nodes(nodes, edges, packing_limit, effort, leaders)
   _ = cyclebreaker.nodes_of(edges)
   _ = cyclebreaker.names_along(edges, steps)
+  _ = leaders_keep_edge_cuts(edges, packing_limit, effort, leaders)
+  _ = leaders_keep_node_cuts(nodes, edges, packing_limit, effort, leaders)
 }
 
 pub fn with_ints(

@@ -52,6 +52,9 @@ pub fn solve(puzzle: Puzzle, packing_limit: Size, effort: Effort, leaders: [Size
     accounts.adds_up(puzzle, result) and accounts.are_right_marks(result, effort > 0)
   }
 
+  // The leaders play no part in choosing the cuts.
+  claim if succeeds { result.cuts == propose(puzzle, packing_limit, effort).cuts }
+
   claim if fails :protected_loop(steps) { puzzle.mode is :edges and verify.is_stuck(puzzle, steps) }
   claim if fails :pinned_loop(steps) { puzzle.mode is :nodes and verify.is_stuck(puzzle, steps) }
   claim (fails :too_large) == is_too_large(puzzle)
@@ -75,7 +78,8 @@ pub fn solve(puzzle: Puzzle, packing_limit: Size, effort: Effort, leaders: [Size
 }
 
 // Only the packing's length is proved of these steps, so they can otherwise be changed freely.
-fn propose(puzzle: Puzzle, packing_limit: Size, effort: Effort) -> Plan<Size> {
+// It's public for claims to name. Code should call `solve`, which checks the answer.
+pub fn propose(puzzle: Puzzle, packing_limit: Size, effort: Effort) -> Plan<Size> {
   claim result.packing.sum(packed => packed.edges.size) <= packing_limit
 
   links = Links(puzzle, _ => true)
