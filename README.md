@@ -47,7 +47,7 @@ An `Edge` has `from` and `to`, and a `Node` has a `name`. Names can be of any ty
 |-|-|
 | `cuts` | What to remove, in the order of the input. Each has an `index` into `edges` or `nodes`, and `restores`, a loop that starts there and would be back if that item alone were put back. |
 | `cost` | The total weight of the cuts. |
-| `order` | The nodes that remain, once each, ordered so that every remaining edge points forward. In `cut_edges`, the cuts are exactly the edges that don't. |
+| `order` | The nodes that remain, once each, ordered so that every remaining edge points forward. In `cut_edges`, the cuts are exactly the edges that don't. You can name the nodes that lead it (see below). |
 | `lower_bound` | No way of breaking the loops costs less. If it equals `cost`, the plan is the best there is. |
 | `packing` | The evidence for that: loops with amounts that add up to the bound, and load nothing removable beyond its weight. |
 | `tangles` | The graph's tangles, in the order of their first edges in the input. |
@@ -129,8 +129,27 @@ It often settles larger ones that are sparse. It adds at most about 5 seconds fo
 
 A tangle with at most 22 removable items, or 22 nodes in `cut_edges`, is settled by a table of up to 32 MB. Any other gets simulated annealing and branch and bound in turns. On one that's too hard, the time grows with the effort, so `Int.max_value()` may never return, but the memory doesn't. To keep it so, lighter cuts are passed over if their loops would be far too long to list (NOTES.md has the limit). A tangle needs an effort of some thousands for each of its edges before it's likely to gain anything, so one of a million edges needs more than `thorough`.
 
+## Naming the nodes that lead the order
+Both calls take `leaders`, a list of names that's empty by default. They move to the front of the plan's `order` in the sequence given, and the other nodes follow in the sequence that they have without leaders. A name that isn't in the order, such as a removed node's, is passed over, and a repeated one counts where it's first given.
+
+```stet
+edges: List<Edge<Text>> = [
+  Edge { from: "app", to: "core" },
+  Edge { from: "cli", to: "core" },
+  Edge { from: "tests", to: "core" },
+]
+
+cut_edges(edges).order                            // tests, cli, app, core
+cut_edges(edges, leaders: ["app", "cli"]).order   // app, cli, tests, core
+cut_edges(edges, leaders: ["core", "app"]).order  // app, tests, cli, core
+```
+
+**Every remaining edge still points forward,** so a leader waits for the nodes that lead into it, as `core` does here. Each place goes to the first leader that's free to take it, or else to the next of the other nodes. So a league can pass all its teams in the order of its tiebreak, and the table is topped by the first of them that the cuts allow.
+
+Only the order changes. The rest of the plan, and any refusal, is the same as without leaders. 100,000 leaders add at most about 0.2 s on the graphs of 300,000 edges in test/leaders.stet.
+
 ## What's proved, and what's tested
-The search itself isn't proved. Its answer is **checked on every call**, and a wrong one would panic. What's **proved** is that an answer which passes those checks keeps these rules, in both modes, at any effort and in terms of your own edges and nodes (promises.stet defines the terms):
+The search itself isn't proved. Its answer is **checked on every call**, and a wrong one would panic. What's **proved** is that an answer which passes those checks keeps these rules, in both modes, at any effort, with any leaders and in terms of your own edges and nodes (promises.stet defines the terms):
 - What remains has no loop.
 - Each cut's loop is real, starts at that cut, and is broken by no other cut.
 - No protected edge or node is removed, and nor is either end of a protected edge.
@@ -146,6 +165,7 @@ The search itself isn't proved. Its answer is **checked on every call**, and a w
 These are **proved of the code itself,** and rest on no check of the search:
 - `:duplicate_node`, `:unknown_node`, `:too_heavy` and `:too_large` are only given when the table above says so, and an index points at a node or an edge that's at fault. No plan is returned if one of the first three applies.
 - The packing stays within `packing_limit`.
+- A plan has the same cuts, with the same loops, with leaders as without. By the rule on cost above, it then costs the same.
 - `nodes_of` lists each node that the edges mention once, unprotected and with a weight of 1, and `names_along` lists a loop's nodes in order.
 
 So if your input is well formed, within the limits and has any solution, you aren't refused.
@@ -156,6 +176,7 @@ The rest is **only tested**:
 - **That a mark is true when it took effort, or is one tangle's in an unmarked plan.** No check on the call would catch a false one. Marks are compared with the model's minimum on drawn graphs of up to 10 nodes, and on those graphs with every edge split in two, which are mostly too large for the tables. Branch and bound is also compared with the tables on up to 14 nodes.
 - That the tangles have the right nodes, cuts, bounds and order, against a model.
 - That more effort never makes a plan heavier, and the other rules about effort above, on drawn graphs at rising efforts. That `thorough` settles what it promises is tested on drawn tangles of 20 nodes and of 16 items. test/effort.stet holds large, tiny and endless searches to limits on time and memory, with room for a slower machine.
+- Where the leaders and the other nodes go in the order, against a model, and that leaders change no bound, packing, tangle, mark or refusal. test/leaders.stet fails if 100,000 of them add a second.
 - That a call returns, with no overflow and no check that panics. Drawn graphs of up to 10 nodes are compared with a model that finds the true minimum, and those of 5 nodes also get weights up to the largest Int. Fixed graphs go up to a million edges (test/large.stet).
 - How light the plans are and how close the bounds, since a heavy plan and an empty packing would keep every rule above. Drawn graphs test the limit on the cost that's given above, and that loops which share nothing removable get the lightest plan. A test fails if a figure for cost or bound in either table under "How good, and how fast" gets worse. Those times aren't tested, except that graphs with huge hubs have 30 seconds each (test/hubs.stet).
 - That in `cut_edges` no move of one node would lower the cost, that no more loops would fit in a full packing, and that no loop repeats a node.
