@@ -155,7 +155,7 @@ The search itself isn't proved. Its answer is **checked on every call**, and a w
 - No protected edge or node is removed, and nor is either end of a protected edge.
 - The cost is the weight of the cuts, and none is listed twice.
 - `order` has each remaining node once and nothing else, and every remaining edge points forward in it. In `cut_edges`, no cut edge does.
-- No way of breaking every loop that respects the protections costs less than the lower bound.
+- No way of breaking every loop that respects the protections costs less than the plan's lower bound.
 - The loops in `packing` are real, their amounts add up to the bound, and they load nothing removable beyond its weight.
 - Every cut is listed in exactly one tangle, a tangle's cost is the weight of the cuts that it lists, and the tangles' costs and bounds add up to the plan's.
 - The plan is marked exactly when all its tangles are. A tangle whose cost equals its bound is marked, and at effort 0 no other is.
@@ -163,9 +163,9 @@ The search itself isn't proved. Its answer is **checked on every call**, and a w
 - A loop that's given as a reason for refusing is real, and nothing on it may be removed.
 
 These are **proved of the code itself,** and rest on no check of the search:
-- `:duplicate_node`, `:unknown_node`, `:too_heavy` and `:too_large` are only given when the table above says so, and an index points at a node or an edge that's at fault. No plan is returned if one of the first three applies.
+- `:duplicate_node`, `:unknown_node`, `:too_heavy` and `:too_large` are only given when the table of refusals says so, and an index points at a node or an edge that's at fault. You never get a plan if a node is repeated or unlisted, or the weights are too heavy.
 - The packing stays within `packing_limit`.
-- A plan has the same cuts, with the same loops, with leaders as without. By the rule on cost above, it then costs the same.
+- Naming leaders never changes a plan's cuts or their loops. Its cost is checked to be their weight, so that stays the same too.
 - `nodes_of` lists each node that the edges mention once, unprotected and with a weight of 1, and `names_along` lists a loop's nodes in order.
 
 So if your input is well formed, within the limits and has any solution, you aren't refused.
@@ -173,12 +173,13 @@ So if your input is well formed, within the limits and has any solution, you are
 **Where the proofs stop.** They cover calls that return, so they don't rule out a panic or a search that never ends. They're checked for names that are Ints, Texts, or records of a Text and an Int (proved.stet). For another type of name, put a claim on your own function that makes the call.
 
 The rest is **only tested**:
-- **That a mark is true when it took effort, or is one tangle's in an unmarked plan.** No check on the call would catch a false one. Marks are compared with the model's minimum on drawn graphs of up to 10 nodes, and on those graphs with every edge split in two, which are mostly too large for the tables. Branch and bound is also compared with the tables on up to 14 nodes.
-- That the tangles have the right nodes, cuts, bounds and order, against a model.
+- **That a marked tangle's cuts are the lightest,** unless the effort is 0 and the whole plan is marked. No check on the call would catch a false mark. Marks are compared with the model's minimum on drawn graphs of up to 10 nodes, and on those graphs with every edge split in two, which are mostly too large for the tables. Branch and bound is also compared with the tables on up to 14 nodes.
+- That each tangle has the right nodes, cuts and lower bound, and that the tangles are in order, against a model.
 - That more effort never makes a plan heavier, and the other rules about effort above, on drawn graphs at rising efforts. That `thorough` settles what it promises is tested on drawn tangles of 20 nodes and of 16 items. test/effort.stet holds large, tiny and endless searches to limits on time and memory, with room for a slower machine.
 - Where the leaders and the other nodes go in the order, against a model, and that leaders change no bound, packing, tangle, mark or refusal. test/leaders.stet fails if 100,000 of them add a second.
 - That a call returns, with no overflow and no check that panics. Drawn graphs of up to 10 nodes are compared with a model that finds the true minimum, and those of 5 nodes also get weights up to the largest Int. Fixed graphs go up to a million edges (test/large.stet).
-- How light the plans are and how close the bounds, since a heavy plan and an empty packing would keep every rule above. Drawn graphs test the limit on the cost that's given above, and that loops which share nothing removable get the lightest plan. A test fails if a figure for cost or bound in either table under "How good, and how fast" gets worse. Those times aren't tested, except that graphs with huge hubs have 30 seconds each (test/hubs.stet).
-- That in `cut_edges` no move of one node would lower the cost, that no more loops would fit in a full packing, and that no loop repeats a node.
+- How light the plans are and how close the bounds, since a heavy plan and an empty packing would keep every rule above. Drawn graphs test the limit on the cost that's given above, and that loops which share nothing removable get the lightest plan. A test fails if a figure for cost or bound in either table under "How good, and how fast" gets worse. Those times aren't tested, and nothing limits a call's time. The graphs in test/hubs.stet, where a few nodes have very many edges, get 30 seconds each, but others of that kind take minutes (REVIEWS.md).
+- That in `cut_edges` without leaders, moving one node in `order` wouldn't lower the cost. With leaders it might, since they change the order but not the cuts.
+- That no more loops would fit in a full packing, and that no loop repeats a node.
 - That other names give the same answers as Ints, and that the weights which are ignored change nothing.
 - Which refusal you get when several apply, and the order of `nodes_of`.
