@@ -63,3 +63,65 @@ All of it ran in a separate project that added the package.
 - README.md's example of leaders, names that are empty, not ASCII, tuples or optionals, and a caller's
   own claim with tuples as names, which was proved.
 - Not tried: `:too_large`, which needs more memory than I had.
+
+## 2027-01-06, a second review, at 5ae5e0d
+Two more bugs, one in each mode: a small plan takes gigabytes. The three above are still open. I saw
+no panic, false mark, false bound or false refusal. Settings are the defaults, and weights are 1,
+unless they're given. Memory is the caller's peak, and times are from single runs.
+
+### Bugs, worst first
+README.md warns that many cuts with very long loops take memory to match. Neither of these plans has
+many long loops, so that doesn't cover them, and nor does the question above about listing loops.
+
+**4. `cut_edges` takes 11 GB on 60,000 edges to cut one, where a chain is protected.**
+- Input: two chains of n = 20,000 steps, where each step of the first leads to the same step of the
+  second, and one edge leads back. In this order:
+  - a protected edge i→i+1 for each i from 0 to n − 2;
+  - an edge n+i→n+i+1 that weighs 2, for the same i;
+  - an edge i→n+i for each i from 0 to n − 1;
+  - the edge 2n−1→0.
+- Right answer: cut that last edge at a cost of 1, in megabytes. The plan lists one loop of 20,001
+  edges, and packs one. With nothing protected, the same graph costs 1 and takes 16 MB and 0.04 s.
+- Seen: one cut at that cost, after **11.4 GB** and 12 s. It grows with the square of n: 5,000 takes
+  0.7 GB, and 10,000 takes 2.8 GB. So 90,000 edges should exhaust 24 GB, which I didn't run. A
+  `packing_limit` of 0 doesn't help: at n = 10,000 it takes the same memory, and costs 10,000.
+
+**5. `cut_nodes` takes 5 GB on 100,000 edges, with no weights or protections.**
+- Input: with n = 20,000, the nodes 0 to 2n − 1, and these edges in this order:
+  - i→i+1 and i+1→i for each i from 0 to n − 2;
+  - n+i→n+i+1 for the same i;
+  - i→n and 2n−1→i for each i from 0 to n − 1.
+- Right answer: a cost of 10,001, for every other node of the two-way chain and one node of the other
+  chain, in megabytes. With a `packing_limit` of 0, that cost takes 20 MB and 0.05 s.
+- Seen: the same cost, after **5.1 GB** and 11 s, though the cuts' loops have only 40,001 edges between
+  them, and the packing 20,000. It grows with the square of n: 10,000 takes 1.3 GB.
+
+**More on bug 3: it's less rare on larger graphs.** With 100 nodes and 400 drawn edges that weigh 0 to
+9, the default plan of `cut_edges` was heavier than with a limit of 0 in 29 of 1,000 graphs, by up to
+5.5%. With weights from 1 to 9, it never was. It can also appear only once there's effort: one drawn
+graph with weights of 0 cost 55 at a limit of 0 and 53 at a limit of 80, but with some effort, 52 and 53.
+
+### For the owner to decide
+- **Should each tangle get its own share of the packing?** One large tangle can use it all up, and make
+  an unrelated small one far heavier. The edges 0→1 300, 0→3 2, 3→4 2, 4→0 100, 2→4 200 and 1→2 cost 3
+  by themselves, marked. Add a protected chain 10→11→…→5010, 5,000 parallel edges 5010→9, and the edges
+  9→10 5,000 and 10→9. The small tangle then costs **100**, unmarked, with a bound of 0. README.md says
+  that a stopped packing may leave the plan heavier, but also that each tangle is a separate job, and
+  no field says that the packing stopped. `thorough`, or twice the limit, brings back the 3.
+
+### What I tried
+All of it ran in separate projects that added the package.
+- 4,000 graphs of up to about 20,000 edges, joined together from chains, trees and hubs, with whole
+  parts protected or weighing 0. I compared time and memory with the size of the plan. About 1,700
+  unmarked plans of these, some at a limit of 0, were run again at `thorough`, which added at most
+  2.6 s and 200 MB. On nine that I enlarged to 100,000 edges or more, it added at most 3.9 s.
+- 3,000 drawn tangles of 11 to 24 nodes, on both sides of the tables' limit, at three packing limits
+  and six efforts, against an exact solver of my own. Only bug 3 showed. `thorough` settled all those
+  of up to 22 nodes.
+- 30,000 small graphs, each alone, beside a copy of itself and beside an unrelated loop. The costs
+  always added up.
+- In both modes, at 150,000 to 500,000 edges: a league of 1,000, matches between near ranks, a few
+  popular nodes, many protections, half the weights 0, and 300,000 self-loops. None took over 9 s.
+- A caller built for JavaScript, with effort and weights up to 2^50. On five graphs it gave the same
+  costs and orders as the native build.
+- Still not tried: `:too_large`.
