@@ -1,5 +1,7 @@
 // No packing limit may give a heavier plan than a limit of 0 at the same effort.
-import cyclebreaker { Edge, cut_edges, cut_nodes }
+import cyclebreaker { Edge, Effort, cut_edges, cut_nodes, default_packing_limit }
+import random
+import ./graphs { Graph, Mode }
 import ./helpers { edge, node }
 
 fn link(ends: Str, weight: Size = 1) -> Edge<Text> { edge(ends[..1], ends[1..], weight) }
@@ -39,4 +41,53 @@ test "nor does an edge that weighs 0" {
 
   expect cut_edges(edges, packing_limit: 0).cost == 7
   expect cut_edges(edges).cost == 7
+}
+
+// Each tangle is held to the rule, so that a gain in one can't hide a loss in another.
+fn check_no_heavier(mode: Mode, graph: Graph, effort: Effort, limits: [Size]) {
+  unpacked = mode.plan(graph, 0, effort) catch :protected_loop(_) | :pinned_loop(_) { return }
+  for limit in limits {
+    plan = mode.plan(graph, limit, effort)
+    expect plan.cost <= unpacked.cost
+    for at, tangle in plan.tangles { expect tangle.cost <= unpacked.tangles[at].cost }
+  }
+}
+
+test "no limit is heavier than 0 on 1,000 graphs of 400 edges with weights from 0 to 9" {
+  set_time_limit(120s)
+  mode = each(Mode.all)
+  effort = each(0, 1_000_000)
+  var rng = random.new(7)
+  for _ in 0..1_000 {
+    var graph = graphs.tangle(edit rng, 100, 400, :equal)
+    for edit each_node in graph.nodes { each_node.weight = rng.below(10) }
+    for edit each_edge in graph.edges { each_edge.weight = rng.below(10) }
+    check_no_heavier(mode, graph, effort, [80, default_packing_limit])
+  }
+}
+
+// From half the weights to one in twenty are 0, and the rest have from many ties to none.
+fn drawn_graph(edit rng: random.Rng) -> Graph {
+  node_count = 20 + rng.below(80)
+  var graph = graphs.tangle(edit rng, node_count, node_count * (2 + rng.below(4)), :equal)
+  (zero_odds, top) = (2 + rng.below(19), 1 << rng.below(20))
+  for edit each_node in graph.nodes {
+    each_node.weight = if rng.below(zero_odds) == 0 { 0 } else { 1 + rng.below(top) }
+  }
+
+  for edit each_edge in graph.edges {
+    each_edge.weight = if rng.below(zero_odds) == 0 { 0 } else { 1 + rng.below(top) }
+    each_edge.is_protected = rng.below(50) == 0
+  }
+
+  graph
+}
+
+test "no limit is heavier than 0, whatever the weights, protections and effort" (seed: u64) {
+  var rng = random.new(seed)
+  graph = drawn_graph(edit rng)
+  limits: List<Size> = [rng.below(10), rng.below(500), default_packing_limit]
+  for mode in Mode.all {
+    for effort in [0, rng.below(3_000_000)] { check_no_heavier(mode, graph, effort, limits) }
+  }
 }
