@@ -28,11 +28,12 @@ They hold at any effort, and with any leaders.
 12. Naming leaders never changes what I give up, or what it costs.
 13. If I name no leaders, they cost me nothing: the plan and its speed are as if there were no such
     setting.
+14. No packing limit gives me a heavier plan than a limit of 0 at the same effort, whatever the
+    weights.
 
 ## Other rules
 - The same input and settings always give the same plan.
-- A different `packing_limit` may give different cuts, but never heavier ones than a limit of 0 at
-  the same effort.
+- A different `packing_limit` may give different cuts.
 - Self-loops and parallel edges are allowed. Each parallel edge is cut or kept by itself.
 - Something that weighs 0 is still only cut if it has to be.
 - A protected edge keeps both its ends in `cut_nodes`, whether it's on a loop or not.

@@ -12,7 +12,7 @@ import ./puzzle { PackedLoop, Puzzle }
 pub fn lighten(puzzle: Puzzle, links: Links, packing: [PackedLoop], edit draft: Draft) -> Bool {
   if draft.cost(puzzle) == packing.sum(packed => packed.amount) { return false }
 
-  other = second_try(puzzle, links, packing, draft)
+  other = second_try(puzzle, links, packing, draft) else return false
   var savings = List.filled(puzzle.node_count, 0)
   for index, item in puzzle.items {
     edit saving = savings[links.components[puzzle.origin_of(index)]]
@@ -36,21 +36,26 @@ pub fn lighten(puzzle: Puzzle, links: Links, packing: [PackedLoop], edit draft: 
 }
 
 // Removes all that's used up as well, and then puts back what it can, starting with the cuts that
-// aren't. None of those stays removed, unless the packing stopped early.
-fn second_try(puzzle: Puzzle, links: Links, packing: [PackedLoop], take draft: Draft) -> Draft {
+// aren't. None of those stays removed, unless the packing stopped early. Returns none if there's
+// nothing more to remove.
+fn second_try(puzzle: Puzzle, links: Links, packing: [PackedLoop], first: Draft) -> Draft? {
   var spare = puzzle.items.map(item => Int(item.weight))
   for packed in packing {
     for edge in packed.edges { spare[puzzle.item_of(edge)] -= packed.amount }
   }
 
   // Going by the links leaves out whatever is on no loop.
+  var is_removed = copy first.is_removed
   for node in 0..puzzle.node_count {
     for link in links.outgoing.of(node) {
       item = puzzle.item_of(link.edge)
-      if spare[item] == 0 and not puzzle.items[item].is_protected { draft.is_removed[item] = true }
+      if spare[item] == 0 and not puzzle.items[item].is_protected { is_removed[item] = true }
     }
   }
 
+  if is_removed == first.is_removed { return none }
+
+  var draft = Draft { ..first, is_removed }
   items = draft.removed_items().sorted_by(item => (spare[item] == 0, -puzzle.items[item].weight))
   _ = draft.put_back(puzzle, links, items)
   draft

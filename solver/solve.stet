@@ -1,6 +1,7 @@
 // Runs the solver's steps in turn.
 import ./accounts
 import ./bound
+import ./draft { Draft }
 import ./edge_order
 import ./leading
 import ./lightest
@@ -8,7 +9,7 @@ import ./links { Links, max_count }
 import ./meter { Effort }
 import ./node_order
 import ./packing { pack_loops }
-import ./puzzle { Loop, Plan, Puzzle }
+import ./puzzle { Loop, PackedLoop, Plan, Puzzle }
 import ./recut
 import ./search
 import ./verify
@@ -88,14 +89,12 @@ pub fn propose(puzzle: Puzzle, packing_limit: Size, effort: Effort) -> Plan<Size
     :nodes => node_order.choose_cuts(puzzle, links)
   }
 
+  // What weighs 0 is used up even without a packing. Every limit goes on from the draft that a
+  // limit of 0 ends with, so none can end up heavier.
+  try_again(puzzle, links, [], edit draft)
   first_lengths = draft.loop_lengths()
   packing = pack_loops(puzzle, links, draft.cuts(), packing_limit)
-  if recut.lighten(puzzle, links, packing, edit draft) {
-    match puzzle.mode {
-      :edges => edge_order.settle(puzzle, links, edit draft)
-      :nodes => node_order.settle(puzzle, links, edit draft)
-    }
-  }
+  if not packing.is_empty() { try_again(puzzle, links, packing, edit draft) }
 
   tangles = lightest.search_tangles(puzzle, links, packing, first_lengths, effort, edit draft)
 
@@ -107,6 +106,15 @@ pub fn propose(puzzle: Puzzle, packing_limit: Size, effort: Effort) -> Plan<Size
   is_lightest = tangles.all(tangle => tangle.is_lightest)
   lower_bound = packing.sum(packed => packed.amount)
   Plan { cuts, cost: draft.cost(puzzle), lower_bound, packing, order, tangles, is_lightest }
+}
+
+// Tries cutting what this packing has used up instead. That never makes a tangle heavier.
+fn try_again(puzzle: Puzzle, links: Links, packing: [PackedLoop], edit draft: Draft) {
+  if not recut.lighten(puzzle, links, packing, edit draft) { return }
+  match puzzle.mode {
+    :edges => edge_order.settle(puzzle, links, edit draft)
+    :nodes => node_order.settle(puzzle, links, edit draft)
+  }
 }
 
 // Fails if there's a loop on which nothing may be removed.
