@@ -91,3 +91,32 @@ pub fn league(team_count: Size) -> List<Edge<Int>> {
 
   edges
 }
+
+pub fn turned_round(edges: [Edge<Int>]) -> List<Edge<Int>> {
+  edges.map(edge => Edge { ..edge, from: edge.to, to: edge.from })
+}
+
+// Each step of a protected chain leads to the same step of another chain, and one edge leads back.
+// Cutting all those rungs would be a heavy plan with very long loops.
+pub fn ladder(length: Size) -> List<Edge<Int>> {
+  var edges = List<Edge<Int>>()
+  for at in 0..length - 1 { edges.push(Edge { from: at, to: at + 1, is_protected: true }) }
+  for at in length..2 * length - 1 { edges.push(Edge { from: at, to: at + 1, weight: 2 }) }
+  for at in 0..length { edges.push(Edge { from: at, to: length + at }) }
+  edges + [Edge { from: 2 * length - 1, to: 0 }]
+}
+
+// Each node of a two-way chain is also on a long loop, through the whole of another chain.
+pub fn detour(length: Size) -> List<Edge<Int>> {
+  var edges = List<Edge<Int>>()
+  for at in 0..length - 1 {
+    edges += [Edge { from: at, to: at + 1 }, Edge { from: at + 1, to: at }]
+  }
+
+  for at in length..2 * length - 1 { edges.push(Edge { from: at, to: at + 1 }) }
+  for at in 0..length {
+    edges += [Edge { from: at, to: length }, Edge { from: 2 * length - 1, to: at }]
+  }
+
+  edges
+}
