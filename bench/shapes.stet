@@ -1,5 +1,5 @@
 // Graphs of several shapes, for the benchmarks and the tests.
-import cyclebreaker { Edge }
+import cyclebreaker { Edge, Node }
 import random
 
 // Any node may lead to any other, which is the slowest shape for its size.
@@ -119,4 +119,58 @@ pub fn detour(length: Size) -> List<Edge<Int>> {
   }
 
   edges
+}
+
+// How the weights run along a chain, or along the edges that join two.
+type Slope = ones | twos | rising | falling | uneven | heavy | zero | protected
+
+fn Slope.weight(self, at: Size, length: Size) -> Size {
+  match self {
+    :ones | :protected => 1
+    :twos => 2
+    :rising => 1 + at
+    :falling => length - at
+    :uneven => at * at % 997 % 10
+    :heavy => length * length
+    :zero => 0
+  }
+}
+
+// Protected edges only lead to higher numbers, so they have no loop.
+fn Slope.edge(self, from: Int, to: Int, at: Size, length: Size) -> Edge<Int> {
+  Edge { from, to, weight: @weight(at, length), is_protected: self is :protected and from < to }
+}
+
+// One to three chains, some of them two-way. Each leads to the next and maybe to another, from each
+// of its nodes or its last, and to the same step or the first. The seed alone decides the shape.
+pub fn chains(seed: u64, length: Size) -> (List<Node<Int>>, List<Edge<Int>>) {
+  var rng = random.new(seed), nodes = List<Node<Int>>(), edges = List<Edge<Int>>()
+  count = 1 + rng.below(3)
+  for chain in 0..count {
+    first = chain * length
+    along = Slope.all[rng.below(Slope.all.size)]
+    by_node = Slope.all[rng.below(Slope.all.size - 1)]
+    is_two_way = rng.below(4) == 0
+    for at in 0..length {
+      name = first + at
+      nodes.push(Node { name, weight: by_node.weight(at, length) })
+      if at > 0 { edges.push(along.edge(name - 1, name, at, length)) }
+      if at > 0 and is_two_way { edges.push(along.edge(name, name - 1, at, length)) }
+    }
+
+    for join in 0..1 + rng.below(2) {
+      other = length * if join == 0 { (chain + 1) % count } else { rng.below(count) }
+      across = Slope.all[rng.below(Slope.all.size)]
+      (is_from_last, is_to_first) = (rng.chance(0.5), rng.chance(0.5))
+      for at in 0..if is_from_last and is_to_first { 1 } else { length } {
+        from = first + if is_from_last { length - 1 } else { at }
+        to = other + if is_to_first { 0 } else { at }
+        edges.push(across.edge(from, to, at, length))
+      }
+    }
+  }
+
+  (is_shuffled, is_turned) = (rng.below(4) == 0, rng.chance(0.5))
+  if is_shuffled { rng.shuffle(edit edges) }
+  (nodes, if is_turned { turned_round(edges) } else { edges })
 }
