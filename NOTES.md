@@ -30,6 +30,8 @@ They hold at any effort, and with any leaders.
     setting.
 14. No packing limit gives me a heavier plan than a limit of 0 at the same effort, whatever the
     weights.
+15. The memory that a call takes is in proportion to my graph and the plan that I get back, apart
+    from the fixed limits that README.md gives.
 
 ## Other rules
 - The same input and settings always give the same plan.

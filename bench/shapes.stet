@@ -100,7 +100,10 @@ pub fn turned_round(edges: [Edge<Int>]) -> List<Edge<Int>> {
 // Cutting all those rungs would be a heavy plan with very long loops.
 pub fn ladder(length: Size) -> List<Edge<Int>> {
   var edges = List<Edge<Int>>()
-  for at in 0..length - 1 { edges.push(Edge { from: at, to: at + 1, is_protected: true }) }
+  for at in 0..length - 1 {
+    edges.push(Edge { from: at, to: at + 1, is_protected: true })
+  }
+
   for at in length..2 * length - 1 { edges.push(Edge { from: at, to: at + 1, weight: 2 }) }
   for at in 0..length { edges.push(Edge { from: at, to: length + at }) }
   edges + [Edge { from: 2 * length - 1, to: 0 }]

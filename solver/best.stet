@@ -1,12 +1,12 @@
 // The lightest cuts that a search of one tangle has found so far.
 //
-// Cuts only get here once they're fit for a plan, with all their loops. So the search can be
-// stopped at any point, and leaves nothing to tidy up that could take long or change the cost.
+// Cuts only get here once they're fit for a plan, and the search has paid to find all their loops.
+// So it can be stopped at any point, and leaves nothing to do that could change the cost, or take
+// longer than it has already.
 import ./draft { Draft }
 import ./edge_order
 import ./meter { Meter }
 import ./piece { Piece }
-import ./search { Search }
 
 // A plan lists every cut's loop, which can take memory that grows with the square of the graph. So
 // a search may only lengthen a tangle's loops by this many edges in all, at 8 bytes each, and by 20
@@ -47,7 +47,7 @@ pub fn Best.offer(edit self, piece: Piece, take draft: Draft, edit meter: Meter)
   cost = draft.cost(piece.puzzle)
   if cost >= @cost { return }
 
-  @cuts = draft.removed_items().sorted_by(item => draft.reasons[item].size)
+  @cuts = draft.shortest_first()
   @cost = cost
   @found_at = meter.spent
   @draft = draft
@@ -72,18 +72,16 @@ fn Best.tidy(self, piece: Piece, edit draft: Draft, edit meter: Meter) {
 // Does what `Draft.put_back_needless` does, and pays for each item.
 fn Best.put_back_needless(self, piece: Piece, edit draft: Draft, edit meter: Meter) -> Bool {
   meter.spend_on_sorting(piece.puzzle.arcs.size)
-  for item, is_removed in draft.is_removed {
-    if not is_removed { draft.reasons[item] = [] }  // Or else they could pile up, pass by pass.
-  }
+  draft.forget_spare_reasons()
 
-  var search = Search(piece.puzzle.node_count), has_changed = false, length = 0
+  var pass = draft.begin_pass(piece.puzzle), has_changed = false, length = 0
   for item in draft.heaviest_first(piece.puzzle) {
-    before = search.links_followed()
-    if draft.try_put_back(piece.puzzle, piece.links, edit search, item) { has_changed = true }
+    before = pass.search.links_followed()
+    if draft.try_put_back(piece.puzzle, piece.links, edit pass, item) { has_changed = true }
 
     degree = if piece.puzzle.mode is :nodes { piece.links.degree(item) } else { 0 }
-    meter.spend_on_links(search.links_followed() - before + degree + draft.reasons[item].size)
-    length += draft.reasons[item].size * piece.originals(item).size
+    meter.spend_on_links(pass.search.links_followed() - before + degree + draft.lengths[item])
+    length += draft.lengths[item] * piece.originals(item).size
     if length > @max_length { fail TooLong {} }
   }
 

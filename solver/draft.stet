@@ -4,12 +4,27 @@ import ./links { Links }
 import ./puzzle { Cut, Loop, Puzzle }
 import ./search { Search, Start }
 
+// A draft's loops can grow with the square of the graph, even if the plan's turn out to be short.
+// So it keeps those of up to this many edges, and longer ones only until it has this many for each
+// edge of the graph. Any other is found again when it's wanted.
+const kept_length = 16
+
 // Every link that's left after the removals points forward in the lineup.
 pub data Draft {
   lineup: Lineup,
   is_removed: List<Bool>,
-  // For each item, the last loop that was found to need its removal, or else an empty list.
+  // For each item, the last loop that was found to need its removal. It's an empty list if there
+  // was none, or it wasn't kept.
   reasons: List<Loop>,
+  // The length of each cut's loop, whether it was kept or not.
+  lengths: List<Size>,
+}
+
+// One pass of putting items back, during which nothing more is removed.
+pub type Pass {
+  pub readonly search: Search,
+  // How many more edges of long loops the draft may keep.
+  room: Int,
 }
 
 // Nothing is marked as removed yet, so that's up to the caller.
@@ -18,6 +33,7 @@ pub fn Draft.new(puzzle: Puzzle, order: [Size]) -> Draft {
     lineup: Lineup(order),
     is_removed: List.filled(puzzle.items.size, false),
     reasons: List.filled(puzzle.items.size, Loop()),
+    lengths: List.filled(puzzle.items.size, Size(0)),
   }
 }
 
@@ -38,15 +54,32 @@ pub fn Draft.heaviest_first(self, puzzle: Puzzle) -> List<Size> {
   @removed_items().sorted_by(item => -puzzle.items[item].weight)
 }
 
+// The removed items, by the lengths of their loops.
+pub fn Draft.shortest_first(self) -> List<Size> {
+  @removed_items().sorted_by(item => @lengths[item])
+}
+
 // For each item, the length of its loop if it's removed, and else 0.
 pub fn Draft.loop_lengths(self) -> List<Size> {
-  List.filled_by(@reasons.size, item => if @is_removed[item] { @reasons[item].size } else { 0 })
+  List.filled_by(@lengths.size, item => if @is_removed[item] { @lengths[item] } else { 0 })
 }
 
 pub fn Draft.cost(self, puzzle: Puzzle) -> Int {
   @removed_items().sum(item => puzzle.items[item].weight)
 }
 
+// Finds the loops that weren't kept, and keeps them all. So it's only for cuts that go into the
+// plan, each of which has to be needed.
+pub fn Draft.find_all_reasons(edit self, puzzle: Puzzle, links: Links) {
+  var search = Search(puzzle.node_count)
+  for item in @removed_items().filter(item => @reasons[item].is_empty()) {
+    @is_removed[item] = false
+    @reasons[item] = @make_room(puzzle, links, edit search, item) else panic("every cut is needed")
+    @is_removed[item] = true
+  }
+}
+
+// This has to follow `find_all_reasons`.
 pub fn Draft.cuts(self) -> List<Cut> {
   @removed_items().map(index => Cut { index, restores: @reasons[index] })
 }
@@ -60,9 +93,9 @@ pub fn Draft.put_back_needless(edit self, puzzle: Puzzle, links: Links) -> Bool 
 
 // The same, for just these removed items and in this order.
 pub fn Draft.put_back(edit self, puzzle: Puzzle, links: Links, items: [Size]) -> Bool {
-  var search = Search(puzzle.node_count), has_changed = false
+  var pass = @begin_pass(puzzle), has_changed = false
   for item in items {
-    if @try_put_back(puzzle, links, edit search, item) { has_changed = true }
+    if @try_put_back(puzzle, links, edit pass, item) { has_changed = true }
   }
 
   has_changed
@@ -73,16 +106,37 @@ pub fn Draft.try_put_back(
   edit self,
   puzzle: Puzzle,
   links: Links,
-  edit search: Search,
+  edit pass: Pass,
   item: Size,
 ) -> Bool {
   @is_removed[item] = false
   if not @is_intact(puzzle, @reasons[item]) {
-    @reasons[item] = @make_room(puzzle, links, edit search, item) else []
+    reason = @make_room(puzzle, links, edit pass.search, item) else []
+    @set_reason(edit pass, item, reason)
   }
 
-  @is_removed[item] = not @reasons[item].is_empty()
+  @is_removed[item] = @lengths[item] > 0
   not @is_removed[item]
+}
+
+pub fn Draft.begin_pass(edit self, puzzle: Puzzle) -> Pass {
+  allowed = kept_length * puzzle.arcs.size
+  if @reasons.sum(reason => reason.size) > allowed / 2 { @forget_spare_reasons() }
+  Pass { search: Search(puzzle.node_count), room: allowed - @reasons.sum(reason => reason.size) }
+}
+
+// An item that a move brings back still has its loop, which may serve if it's removed again.
+pub fn Draft.forget_spare_reasons(edit self) {
+  for item, is_removed in @is_removed {
+    if not is_removed { @reasons[item] = [] }
+  }
+}
+
+fn Draft.set_reason(edit self, edit pass: Pass, item: Size, take reason: Loop) {
+  @lengths[item] = reason.size
+  pass.room += @reasons[item].size
+  @reasons[item] = if reason.size <= max(kept_length, pass.room) { reason } else { [] }
+  pass.room -= @reasons[item].size
 }
 
 fn Draft.is_intact(self, puzzle: Puzzle, reason: Loop) -> Bool {

@@ -24,3 +24,18 @@ test "cuts that are all needed stay" {
   expect draft.removed_items() == [2, 3, 4]
   expect draft.reasons[2..] == [[2, 0], [3, 0, 1], [4]]
 }
+
+test "loops that are too long to keep are counted, and found again for the plan" {
+  // A chain whose nodes all lead back to the first.
+  chain = List.filled_by(200, at => (Size(at), Size(at + 1)))
+  puzzle = unweighted(201, chain + chain.map(((_, to)) => (to, Size(0))))
+  cuts = List.filled_by(200, at => Size(200 + at))
+  var draft = tidied(puzzle, cuts)
+  expect draft.removed_items() == cuts and cuts.all(cut => draft.lengths[cut] == cut - 198)
+  expect draft.reasons.sum(reason => reason.size) <= kept_length * 400
+
+  draft.find_all_reasons(puzzle, Links(puzzle, _ => true))
+  for cut in cuts {
+    expect draft.reasons[cut] == [cut] + List.filled_by(cut - 199, edge => Size(edge))
+  }
+}

@@ -1,7 +1,7 @@
 // Packs loops into the graph: each gets an amount, and the amounts of the loops through an item add
 // up to no more than its weight. Whoever breaks every loop pays for every amount at least once.
 import ./links { Links }
-import ./puzzle { Cut, Loop, PackedLoop, Puzzle }
+import ./puzzle { Loop, PackedLoop, Puzzle }
 import ./search { Search, Start }
 
 pub type Packer {
@@ -14,16 +14,16 @@ pub type Packer {
 }
 
 // Packs loops until no other fits, or the next would bring their total length over `limit`. Every
-// loop passes through a cut, so only those are searched from. Cuts with short loops go first, since
-// those use up the least weight for what they add.
-pub fn pack_loops(puzzle: Puzzle, links: Links, cuts: [Cut], limit: Size) -> List<PackedLoop> {
+// loop passes through a cut, so only those are searched from. Those with short loops should come
+// first, since they use up the least weight for what they add.
+pub fn pack_loops(puzzle: Puzzle, links: Links, cuts: [Size], limit: Size) -> List<PackedLoop> {
   claim result.sum(packed => packed.edges.size) <= limit
 
   var packer = Packer(puzzle, links), packing = List<PackedLoop>(), total_length = 0
-  for cut in cuts.sorted_by(cut => cut.restores.size) {
+  for cut in cuts {
     invariant total_length == packing.sum(packed => packed.edges.size) and total_length <= limit
 
-    while packer.loop_through(puzzle, links, cut.index) is some(edges) {
+    while packer.loop_through(puzzle, links, cut) is some(edges) {
       invariant total_length == packing.sum(packed => packed.edges.size) and total_length <= limit
 
       total_length += edges.size

@@ -45,8 +45,9 @@ pub fn Piece.originals(self, item: Size) -> [Size] {
   }
 }
 
-// Gives the whole graph's draft this piece's order, cuts and reasons.
-pub fn Piece.copy_back(self, draft: Draft, edit whole: Draft) {
+// Gives the whole graph's draft this piece's order, cuts and reasons, for the plan.
+pub fn Piece.copy_back(self, take draft: Draft, edit whole: Draft) {
+  draft.find_all_reasons(@puzzle, @links)
   var last = whole.lineup.front()
   for node in draft.lineup.nodes() {
     whole.lineup.move_after(@nodes[node], last)
@@ -59,6 +60,7 @@ pub fn Piece.copy_back(self, draft: Draft, edit whole: Draft) {
       edit reason = whole.reasons[original]
       reason = if is_removed { draft.reasons[item].map(arc => @edges[arc][0]) } else { [] }
       if is_removed and @puzzle.mode is :edges { reason[0] = original }
+      whole.lengths[original] = draft.lengths[item]
     }
   }
 }

@@ -30,6 +30,7 @@ pub fn lighten(puzzle: Puzzle, links: Links, packing: [PackedLoop], edit draft: 
     if not is_lighter[puzzle.origin_of(item)] { continue }
     draft.is_removed[item] = other.is_removed[item]
     draft.reasons[item] = other.reasons[item]
+    draft.lengths[item] = other.lengths[item]
   }
 
   true

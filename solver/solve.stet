@@ -93,7 +93,7 @@ pub fn propose(puzzle: Puzzle, packing_limit: Size, effort: Effort) -> Plan<Size
   // limit of 0 ends with, so none can end up heavier.
   try_again(puzzle, links, [], edit draft)
   first_lengths = draft.loop_lengths()
-  packing = pack_loops(puzzle, links, draft.cuts(), packing_limit)
+  packing = pack_loops(puzzle, links, draft.shortest_first(), packing_limit)
   if not packing.is_empty() { try_again(puzzle, links, packing, edit draft) }
 
   tangles = lightest.search_tangles(puzzle, links, packing, first_lengths, effort, edit draft)
@@ -102,6 +102,7 @@ pub fn propose(puzzle: Puzzle, packing_limit: Size, effort: Effort) -> Plan<Size
   var order = draft.lineup.nodes().sorted_by(node => -Int(links.components[node]))
   if puzzle.mode is :nodes { order.retain(node => not draft.is_removed[node]) }
 
+  draft.find_all_reasons(puzzle, links)
   cuts = draft.cuts()
   is_lightest = tangles.all(tangle => tangle.is_lightest)
   lower_bound = packing.sum(packed => packed.amount)
