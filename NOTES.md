@@ -48,7 +48,8 @@ They hold at any effort, and with any leaders.
 - The ordinary search doesn't stop early. Effort only limits the search that follows it.
 - Lighter cuts are passed over, and the tangle stays unmarked, if they'd lengthen its listed loops by
   more than 20 million edges plus 20 for each edge that it has. That never applies to a tangle that
-  `thorough` promises to settle.
+  `thorough` promises to settle. Their length beforehand is that of the cuts the search started from,
+  and where those loops were too long to keep, it's an estimate that may be too high.
 - Each place in the order goes to the first leader that's free to take it, or else to the next of the
   other nodes. A node is free once every remaining edge into it comes from a node that's placed.
 - So the leaders come first and in the sequence given whenever rule 7 allows that. One that has to

@@ -1,13 +1,18 @@
 // A set of cuts that leaves no loop, and the step that puts back the ones that aren't needed.
 import ./lineup { Lineup }
 import ./links { Links }
+import ./meter { Meter, OutOfEffort }
 import ./puzzle { Cut, Loop, Puzzle }
 import ./search { Search, Start }
+import ./waypoints { Waypoints }
 
 // A draft's loops can grow with the square of the graph, even if the plan's turn out to be short.
 // So it keeps those of up to this many edges, and longer ones only until it has this many for each
 // edge of the graph. Any other is found again when it's wanted.
 const kept_length = 16
+
+// The most links to try for a shorter loop, once a waypoint has shown that a cut is needed.
+const brief_search = 500
 
 // Every link that's left after the removals points forward in the lineup.
 pub data Draft {
@@ -16,7 +21,8 @@ pub data Draft {
   // For each item, the last loop that was found to need its removal. It's an empty list if there
   // was none, or it wasn't kept.
   reasons: List<Loop>,
-  // The length of each cut's loop, whether it was kept or not.
+  // The length of each cut's loop, whether it was kept or not. If it wasn't, there may be a much
+  // shorter one.
   lengths: List<Size>,
 }
 
@@ -25,6 +31,8 @@ pub type Pass {
   pub readonly search: Search,
   // How many more edges of long loops the draft may keep.
   room: Int,
+  // The node halfway round the last loop that wasn't kept.
+  halfway: Size = 0,
 }
 
 // Nothing is marked as removed yet, so that's up to the caller.
@@ -93,9 +101,21 @@ pub fn Draft.put_back_needless(edit self, puzzle: Puzzle, links: Links) -> Bool 
 
 // The same, for just these removed items and in this order.
 pub fn Draft.put_back(edit self, puzzle: Puzzle, links: Links, items: [Size]) -> Bool {
-  var pass = @begin_pass(puzzle), has_changed = false
+  var pass = @begin_pass(puzzle), waypoints = Waypoints(puzzle), has_changed = false
+  var followed_before = 0
   for item in items {
-    if @try_put_back(puzzle, links, edit pass, item) { has_changed = true }
+    if waypoints.lengths[item] is some(length) {
+      @renew_reason(puzzle, links, edit pass, item, length)
+    } else if @try_put_back(puzzle, links, edit pass, item) {
+      has_changed = true
+    } else if @reasons[item].is_empty() {
+      // A waypoint may show nothing, so it waits until the searches have taken as long as it will.
+      followed = pass.search.links_followed()
+      if followed - followed_before >= puzzle.node_count + puzzle.arcs.size {
+        waypoints.add(puzzle, links, @is_removed, pass.halfway)
+        followed_before = followed
+      }
+    }
   }
 
   has_changed
@@ -112,7 +132,7 @@ pub fn Draft.try_put_back(
   @is_removed[item] = false
   if not @is_intact(puzzle, @reasons[item]) {
     reason = @make_room(puzzle, links, edit pass.search, item) else []
-    @set_reason(edit pass, item, reason)
+    @set_reason(puzzle, edit pass, item, reason)
   }
 
   @is_removed[item] = @lengths[item] > 0
@@ -132,11 +152,55 @@ pub fn Draft.forget_spare_reasons(edit self) {
   }
 }
 
-fn Draft.set_reason(edit self, edit pass: Pass, item: Size, take reason: Loop) {
+// This is for a cut that's known to restore a loop of this length. The packing goes by the lengths,
+// so it's still worth knowing if there's a short one too.
+fn Draft.renew_reason(
+  edit self,
+  puzzle: Puzzle,
+  links: Links,
+  edit pass: Pass,
+  item: Size,
+  length: Size,
+) {
+  @is_removed[item] = false
+  if not @is_intact(puzzle, @reasons[item]) {
+    reason = @find_short_loop(puzzle, links, edit pass.search, item) else []
+    @set_reason(puzzle, edit pass, item, reason)
+    if @lengths[item] == 0 { @lengths[item] = length }
+  }
+
+  @is_removed[item] = true
+}
+
+fn Draft.find_short_loop(
+  self,
+  puzzle: Puzzle,
+  links: Links,
+  edit search: Search,
+  item: Size,
+) -> Loop? {
+  var meter = Meter(brief_search)
+  outcome = search.find_loop(puzzle, links, Start.at(puzzle, item), link => {
+    meter.spend(1)
+    not @is_removed[link.item(puzzle.mode)]
+  }) catch OutOfEffort(_) {
+    return none
+  }
+
+  :found(reason) = take outcome else panic("a waypoint has shown that there's a loop")
+  reason
+}
+
+fn Draft.set_reason(edit self, puzzle: Puzzle, edit pass: Pass, item: Size, take reason: Loop) {
   @lengths[item] = reason.size
   pass.room += @reasons[item].size
-  @reasons[item] = if reason.size <= max(kept_length, pass.room) { reason } else { [] }
-  pass.room -= @reasons[item].size
+  if reason.size > max(kept_length, pass.room) {
+    pass.halfway = puzzle.arcs[reason[reason.size / 2]].from
+    reason = []
+  }
+
+  pass.room -= reason.size
+  @reasons[item] = reason
 }
 
 fn Draft.is_intact(self, puzzle: Puzzle, reason: Loop) -> Bool {

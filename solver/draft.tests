@@ -39,3 +39,14 @@ test "loops that are too long to keep are counted, and found again for the plan"
     expect draft.reasons[cut] == [cut] + List.filled_by(cut - 199, edge => Size(edge))
   }
 }
+
+test "a cut that has a short loop isn't given the length of one through a waypoint" {
+  // The same chain, with a last cut that also has a loop of two edges.
+  chain = List.filled_by(2_000, at => (Size(at), Size(at + 1)))
+  puzzle = unweighted(
+    2_002,
+    chain + chain.map(((_, to)) => (to, Size(0))) + [(2_000, 2_001), (2_001, 0), (0, 2_001)],
+  )
+  draft = tidied(puzzle, List.filled_by(2_000, at => Size(2_000 + at)) + [4_001])
+  expect draft.lengths[3_999] == 2_001 and draft.reasons[4_001] == [4_001, 4_002]
+}

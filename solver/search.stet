@@ -54,14 +54,14 @@ pub fn Start.at(puzzle: Puzzle, item: Size) -> Start {
 
 // Finds a loop that uses only links that pass `may_follow`. It's a shortest one unless the search
 // meets a hub. The side with less work goes next, so a search that finds nothing costs about as
-// much as its smaller side.
-pub fn Search.find_loop(
+// much as its smaller side. `may_follow` can stop it by failing.
+pub fn Search.find_loop<E>(
   edit self,
   puzzle: Puzzle,
   links: Links,
   start: Start,
-  may_follow: fn(Link) -> Bool,
-) -> Outcome {
+  may_follow: fn(Link) -> Bool fails E,
+) -> Outcome fails E {
   origin = match start {
     :edge(edge) => puzzle.arcs[edge].from
     :node(node) => node
@@ -169,14 +169,14 @@ inline fn Side.add_turn(edit self, rows: Rows, turn: Turn) {
 
 // Goes one step further in every direction. Returns an edge that leads to the other side or to
 // `goal`, if any.
-fn Side.advance(
+fn Side.advance<E>(
   edit self,
   edit visits: [Visit],
   rows: Rows,
   other_mark: Int,
   goal: Size?,
-  may_follow: fn(Link) -> Bool,
-) -> Size? {
+  may_follow: fn(Link) -> Bool fails E,
+) -> Size? fails E {
   end = @turns.size
   for at in @taken..end {
     portion = @take_turn(rows, @turns[at])
