@@ -124,6 +124,23 @@ pub fn detour(length: Size) -> List<Edge<Int>> {
   edges
 }
 
+// A chain of ever heavier edges, whose nodes all lead back to the first.
+pub fn rising_chain(length: Size) -> List<Edge<Int>> {
+  List.filled_by(length, at => rising(at, at + 1)) + List.filled_by(length, at => rising(at + 1, 0))
+}
+
+// A ring of ever heavier edges, whose nodes each have an edge to and from the node 0.
+pub fn rising_wheel(length: Size) -> List<Edge<Int>> {
+  var edges = List<Edge<Int>>()
+  for node in 1..=length {
+    edges += [rising(node, node % length + 1), rising(node, 0), rising(0, node)]
+  }
+
+  edges
+}
+
+fn rising(from: Size, to: Size) -> Edge<Int> { Edge { from, to, weight: from + 1 } }
+
 // How the weights run along a chain, or along the edges that join two.
 type Slope = ones | twos | rising | falling | uneven | heavy | zero | protected
 

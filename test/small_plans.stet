@@ -1,7 +1,7 @@
 // Large graphs with small plans, which have to take under 10 seconds and 300 MB, either way round.
 import cyclebreaker { Edge, Node, Refusal, cut_edges, cut_nodes }
 import tasks
-import ../bench/shapes { detour, ladder, turned_round }
+import ../bench/shapes { detour, ladder, rising_chain, rising_wheel, turned_round }
 
 type Problem = stopped(Text, tasks.StopReason) | wrong(Text)
 
@@ -38,5 +38,15 @@ fn main() {
   check("a two-way chain with a detour", detour(20_000), edges => {
     plan = cut_nodes(List.filled_by(40_000, name => Node<Int> { name }), edges)
     plan.cost == 10_001 and plan.lower_bound >= 10_000
+  })
+
+  check("a chain of rising weights", rising_chain(50_000), edges => {
+    plan = cut_edges(edges)
+    plan.cuts.map(cut => cut.index) == [0] and plan.cost == 1 and plan.is_lightest
+  })
+
+  check("a wheel of rising weights", rising_wheel(33_333), edges => {
+    plan = cut_edges(edges)
+    plan.cost == 33_335 and plan.is_lightest
   })
 }
