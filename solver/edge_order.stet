@@ -3,6 +3,7 @@ import ./agenda { Agenda }
 import ./draft { Draft }
 import ./lineup { Lineup }
 import ./links { Links, Link }
+import ./meter { Meter, OutOfEffort }
 import ./placing { Pull }
 import ./puzzle { Puzzle }
 
@@ -21,10 +22,20 @@ pub fn choose_cuts(puzzle: Puzzle, links: Links) -> Draft {
 
 // Lightens a draft until no move helps and every cut is needed.
 pub fn settle(puzzle: Puzzle, links: Links, edit draft: Draft) {
-  // Putting an edge back reorders the nodes, which may open up more moves.
+  // On a chain of rising weights, moves shift each cut one step at a time along the whole chain,
+  // even if it's needless. So now and then they make way for putting cuts back. Most graphs never
+  // wait that long, since each link is only looked at some tens of times.
+  var patience = 100 * puzzle.arcs.size
   loop {
-    reorder(puzzle, links, edit draft, _ => {})
-    if not draft.put_back_needless(puzzle, links) { return }
+    var meter = Meter(patience), is_interrupted = false
+    improve(puzzle, links, edit draft.lineup, count => meter.spend(count)) catch OutOfEffort(_) {
+      is_interrupted = true
+      patience *= 2
+    }
+
+    // Putting an edge back reorders the nodes, which may open up more moves.
+    remove_backward(puzzle, links, edit draft)
+    if not draft.put_back_needless(puzzle, links) and not is_interrupted { return }
   }
 }
 
@@ -32,6 +43,10 @@ pub fn settle(puzzle: Puzzle, links: Links, edit draft: Draft) {
 // many links each node has before it's looked at, and can stop the work by failing.
 pub fn reorder<E>(puzzle: Puzzle, links: Links, edit draft: Draft, pay: fn(Int) fails E) fails E {
   improve(puzzle, links, edit draft.lineup, pay)
+  remove_backward(puzzle, links, edit draft)
+}
+
+fn remove_backward(puzzle: Puzzle, links: Links, edit draft: Draft) {
   for node in 0..puzzle.node_count {
     for link in links.outgoing.of(node) {
       draft.is_removed[link.edge] = draft.lineup.rank(link.node) <= draft.lineup.rank(node)
