@@ -141,6 +141,15 @@ pub fn rising_wheel(length: Size) -> List<Edge<Int>> {
 
 fn rising(from: Size, to: Size) -> Edge<Int> { Edge { from, to, weight: from + 1 } }
 
+// A ring with many parallel edges of different weights at each step.
+pub fn thick_ring(node_count: Size, edge_count: Size) -> List<Edge<Int>> {
+  List.filled_by(edge_count, at => Edge<Int> {
+    from: at % node_count,
+    to: (at + 1) % node_count,
+    weight: 1 + at * at % 997,
+  })
+}
+
 // How the weights run along a chain, or along the edges that join two.
 type Slope = ones | twos | rising | falling | uneven | heavy | zero | protected
 

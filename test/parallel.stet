@@ -1,0 +1,48 @@
+// Runs graphs of few nodes and many parallel edges, which have to take under 10 seconds each.
+import cyclebreaker { Edge, Plan, Refusal, cut_edges, thorough }
+import tasks
+import ../bench/shapes { thick_ring, turned_round }
+
+type Problem = too_slow(Text) | wrong(Text)
+
+Problem is Shown {
+  fn text(self) -> Text {
+    match self {
+      :too_slow(label) => "{label} was stopped for taking too long"
+      :wrong(label) => "{label} has a plan that wasn't expected"
+    }
+  }
+}
+
+fn check(label: Str, is_right: fn() -> Bool fails Refusal) {
+  limits = tasks.Limits { cpu: :total(10s) }
+  has_passed = tasks.isolated(limits: limits, () => is_right()) catch tasks.StopReport(_) {
+    fail Problem.too_slow(label)
+  }
+
+  if not has_passed { fail Problem.wrong(label) }
+}
+
+// The step of the ring whose 3,000 edges are the plan's cuts, if there is one.
+fn cut_step(plan: Plan<Int>) -> Int? {
+  [step] = Set.of(plan.cuts.map(cut => cut.index % 100)).keys() else return none
+  if plan.cuts.size == 3_000 { step } else { none }
+}
+
+fn check_ring(label: Str, edges: [Edge<Int>]) {
+  check(label, () => {
+    plan = cut_edges(edges)
+    cut_step(plan) is not none and plan.cost <= 1_496_256 and plan.lower_bound >= 1_100_000
+  })
+
+  check("{label} with effort", () => {
+    plan = cut_edges(edges, packing_limit: 0, effort: thorough)
+    cut_step(plan) == 78 and plan.cost == 1_494_860 and plan.is_lightest
+  })
+}
+
+fn main() {
+  ring = thick_ring(100, 300_000)
+  check_ring("a ring", ring)
+  check_ring("a ring that's turned round", turned_round(ring))
+}
