@@ -1,5 +1,6 @@
 // Runs graphs of few nodes and many parallel edges, which have to take under 10 seconds each.
-import cyclebreaker { Edge, Plan, Refusal, cut_edges, thorough }
+import cyclebreaker { Edge, Plan, Refusal, cut_edges, cut_nodes, nodes_of, thorough }
+import random
 import tasks
 import ../bench/shapes { thick_ring, turned_round }
 
@@ -41,7 +42,25 @@ fn check_ring(label: Str, edges: [Edge<Int>]) {
   })
 }
 
+// A ring of 20 to 1,280 nodes with a few chords. Its 300,000 edges are drawn among those links, so
+// each has from some hundreds of them to many thousands.
+fn check_drawn(seed: u64) {
+  var rng = random.new(seed)
+  count = 20 << rng.below(7)
+  links = List.filled_by(count, from => (from, (from + 1) % count))
+    + List.filled_by(rng.below(10), _ => (rng.below(count), rng.below(count)))
+  top = 1 << rng.below(30)
+  edges = List.filled_by(300_000, _ => {
+    (from, to) = links[rng.below(links.size)]
+    Edge<Int> { from, to, weight: 1 + rng.below(top) }
+  })
+
+  check("graph {seed} by edge", () => cut_edges(edges).lower_bound > 0)
+  check("graph {seed} by node", () => cut_nodes(nodes_of(edges), edges).lower_bound > 0)
+}
+
 fn main() {
+  for seed in 0..16 { check_drawn(u64(seed)) }
   ring = thick_ring(100, 300_000)
   check_ring("a ring", ring)
   check_ring("a ring that's turned round", turned_round(ring))
