@@ -31,13 +31,13 @@ pub type Best {
 pub fn Best.new(piece: Piece, loop_lengths: [Size]) -> Best {
   lengths = List.filled_by(piece.puzzle.items.size, item => loop_lengths[piece.originals(item)[0]])
   cuts = List.filled_by(lengths.size, item => Size(item)).filter(item => lengths[item] > 0)
-  length = cuts.sum(item => lengths[item] * piece.originals(item).size)
+  length = cuts.sum(item => lengths[item] * piece.cut_count(item))
   Best {
     cuts: cuts.sorted_by(item => lengths[item]),
     cost: cuts.sum(item => piece.puzzle.items[item].weight),
     found_at: 0,
     draft: none,
-    max_length: length + extra_length + 20 * piece.edges.sum(edges => edges.size),
+    max_length: length + extra_length + 20 * piece.widths.sum(),
   }
 }
 
@@ -81,7 +81,7 @@ fn Best.put_back_needless(self, piece: Piece, edit draft: Draft, edit meter: Met
 
     degree = if piece.puzzle.mode is :nodes { piece.links.degree(item) } else { 0 }
     meter.spend_on_links(pass.search.links_followed() - before + degree + draft.lengths[item])
-    length += draft.lengths[item] * piece.originals(item).size
+    length += draft.lengths[item] * piece.cut_count(item)
     if length > @max_length { fail TooLong {} }
   }
 

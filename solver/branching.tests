@@ -1,4 +1,5 @@
 import random
+import ./bundles { Bundled }
 import ./item_table
 import ./links { Links }
 import ./order_table
@@ -34,9 +35,10 @@ test "from the heaviest start and with pauses, branching finds what a table does
     return
   }
 
-  piece =
-    Piece(whole, Links(whole, _ => true), List.filled_by(whole.node_count, node => Size(node)))
-  var lengths = List.filled(whole.items.size, Size(0))
+  bundled = Bundled(whole)
+  nodes = List.filled_by(whole.node_count, node => Size(node))
+  piece = Piece(bundled, Links(bundled.puzzle, _ => true), nodes)
+  var lengths = List.filled(bundled.puzzle.items.size, Size(0))
   for item in piece.puzzle.removable_items() { lengths[piece.originals(item)[0]] = 1 }
 
   var best = Best(piece, lengths), meter = Meter(Int.max_value())

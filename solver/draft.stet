@@ -2,7 +2,7 @@
 import ./lineup { Lineup }
 import ./links { Links }
 import ./meter { Meter, OutOfEffort }
-import ./puzzle { Cut, Loop, Puzzle }
+import ./puzzle { Loop, Puzzle }
 import ./search { Search, Start }
 import ./waypoints { Waypoints }
 
@@ -85,11 +85,6 @@ pub fn Draft.find_all_reasons(edit self, puzzle: Puzzle, links: Links) {
     @reasons[item] = @make_room(puzzle, links, edit search, item) else panic("every cut is needed")
     @is_removed[item] = true
   }
-}
-
-// This has to follow `find_all_reasons`.
-pub fn Draft.cuts(self) -> List<Cut> {
-  @removed_items().map(index => Cut { index, restores: @reasons[index] })
 }
 
 // Puts back each item that brings no loop with it, heaviest first, and finds a reason for each of

@@ -2,6 +2,7 @@
 import ./annealing { anneal }
 import ./best { Best }
 import ./branching { Branching }
+import ./bundles { Bundled }
 import ./draft { Draft }
 import ./item_table
 import ./links { Links }
@@ -14,14 +15,14 @@ import ./tangles { list_tangles }
 // Changes the draft in each tangle where a search finds strictly lighter cuts, and returns the
 // tangles as they then are. `first_lengths` is the draft's `loop_lengths` from before the packing.
 pub fn search_tangles(
-  puzzle: Puzzle,
+  bundled: Bundled,
   links: Links,
   packing: [PackedLoop],
   first_lengths: [Size],
   effort: Effort,
   edit draft: Draft,
 ) -> List<Tangle<Size>> {
-  before = list_tangles(puzzle, links, draft.removed_items(), packing)
+  before = list_tangles(bundled.original, links, bundled.removed_items(draft), packing)
   if effort == 0 { return before }
 
   lengths = draft.loop_lengths()
@@ -30,7 +31,7 @@ pub fn search_tangles(
 
     // A limit of 0 would have left the first cuts as they were. Searching from those as well is
     // what keeps any other packing limit from giving a heavier plan.
-    piece = Piece(puzzle, links, tangle.nodes)
+    piece = Piece(bundled, links, tangle.nodes)
     first = Best(piece, first_lengths)
     starts: List<Best> = if first.cost > tangle.cost {
       [Best(piece, lengths), first]
@@ -43,7 +44,7 @@ pub fn search_tangles(
     is_settled
   })
 
-  var tangles = list_tangles(puzzle, links, draft.removed_items(), packing)
+  var tangles = list_tangles(bundled.original, links, bundled.removed_items(draft), packing)
   for index, is_settled in marks {
     if is_settled { tangles[index].is_lightest = true }
   }

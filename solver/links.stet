@@ -22,7 +22,7 @@ pub data Links {
 // Links up the graph that has just the edges which pass `is_included`.
 pub fn Links.new(puzzle: Puzzle, is_included: fn(Size) -> Bool) -> Links {
   arcs = puzzle.arcs
-  var edges = List.filled_by(arcs.size, edge => Size(edge)).filter(edge => is_included(edge))
+  var edges = puzzle.all_edges().filter(edge => is_included(edge))
   pairs = edges.map(edge => (Int(arcs[edge].from), Int(arcs[edge].to)))
   whole =
     graph.Graph.from_edges(puzzle.node_count, pairs) else panic("the graph is within max_count")
@@ -44,7 +44,7 @@ pub fn Link.item(self, mode: Mode) -> Size {
   }
 }
 
-fn Rows.new(
+pub fn Rows.new(
   count: Size,
   edges: [Size],
   row_of: fn(Size) -> Size,

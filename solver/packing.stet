@@ -1,5 +1,6 @@
 // Packs loops into the graph: each gets an amount, and the amounts of the loops through an item add
 // up to no more than its weight. Whoever breaks every loop pays for every amount at least once.
+import ./bundles { Bundled, Splitter }
 import ./links { Links }
 import ./puzzle { Loop, PackedLoop, Puzzle }
 import ./search { Search, Start }
@@ -15,20 +16,28 @@ pub type Packer {
 
 // Packs loops until no other fits, or the next would bring their total length over `limit`. Every
 // loop passes through a cut, so only those are searched from. Those with short loops should come
-// first, since they use up the least weight for what they add.
-pub fn pack_loops(puzzle: Puzzle, links: Links, cuts: [Size], limit: Size) -> List<PackedLoop> {
+// first, since they use up the least weight for what they add. The loops that it returns are of
+// the original edges.
+pub fn pack_loops(bundled: Bundled, links: Links, cuts: [Size], limit: Size) -> List<PackedLoop> {
   claim result.sum(packed => packed.edges.size) <= limit
 
-  var packer = Packer(puzzle, links), packing = List<PackedLoop>(), total_length = 0
+  var packer = Packer(bundled.puzzle, links), splitter = Splitter(bundled)
+  var packing = List<PackedLoop>(), total_length = 0
   for cut in cuts {
     invariant total_length == packing.sum(packed => packed.edges.size) and total_length <= limit
 
-    while packer.loop_through(puzzle, links, cut) is some(edges) {
+    while packer.loop_through(bundled.puzzle, links, cut) is some(arcs) {
       invariant total_length == packing.sum(packed => packed.edges.size) and total_length <= limit
 
-      total_length += edges.size
-      if total_length > limit { return packing }
-      packing.push(packer.fill(puzzle, edges))
+      var left = packer.fill(bundled.puzzle, arcs)
+      while left.amount > 0 {
+        invariant total_length == packing.sum(packed => packed.edges.size) and total_length <= limit
+
+        part = splitter.split_off(bundled, edit left)
+        total_length += part.edges.size
+        if total_length > limit { return packing }
+        packing.push(part)
+      }
     }
   }
 

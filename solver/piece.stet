@@ -2,6 +2,7 @@
 //
 // Parallel edges become one arc, since a plan that cuts nothing needlessly cuts all of them or
 // none. So a tangle of few nodes is a small puzzle, however many edges it has.
+import ./bundles { Bundled }
 import ./draft { Draft }
 import ./links { Links }
 import ./puzzle { Arc, Item, Puzzle }
@@ -13,28 +14,37 @@ pub data Piece {
   nodes: List<Size>,
   // For each arc, the edges of the whole graph that it stands for.
   edges: List<List<Size>>,
+  // For each arc, how many of the caller's edges those come to, since some may be bundles.
+  widths: List<Int>,
 }
 
 // `nodes` has to be a tangle's, in rising order.
-pub fn Piece.new(whole: Puzzle, links: Links, nodes: [Size]) -> Piece {
-  var bundles = Map<Arc, List<Size>>()
+pub fn Piece.new(bundled: Bundled, links: Links, nodes: [Size]) -> Piece {
+  whole = bundled.puzzle
+  var parallels = Map<Arc, List<Size>>()
   for from, node in nodes {
     for link in links.outgoing.of(node) {
       to = nodes.partition_point(other => other < link.node)
-      bundles.get_or_insert(Arc { from, to }, []).push(link.edge)
+      parallels.get_or_insert(Arc { from, to }, []).push(link.edge)
     }
   }
 
   items = match whole.mode {
-    :edges => bundles.map((_, edges) => Item {
+    :edges => parallels.map((_, edges) => Item {
       weight: edges.sum(edge => whole.items[edge].stake()),
       is_protected: edges.any(edge => whole.items[edge].is_protected),
     })
     :nodes => nodes.map(node => whole.items[node])
   }
 
-  puzzle = Puzzle { mode: whole.mode, node_count: nodes.size, arcs: bundles.keys(), items }
-  Piece { links: Links(puzzle, _ => true), puzzle, nodes, edges: bundles.values() }
+  puzzle = Puzzle { mode: whole.mode, node_count: nodes.size, arcs: parallels.keys(), items }
+  widths = parallels.map((_, edges) => edges.sum(edge => bundled.width(edge)))
+  Piece { links: Links(puzzle, _ => true), puzzle, nodes, edges: parallels.values(), widths }
+}
+
+// How many cuts a plan lists if it removes this item.
+pub fn Piece.cut_count(self, item: Size) -> Int {
+  if @puzzle.mode is :edges { @widths[item] } else { 1 }
 }
 
 // The items of the whole graph that one of this piece's stands for.

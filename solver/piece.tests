@@ -8,7 +8,7 @@ fn two_tangles() -> Puzzle {
 test "parallel edges are weighed together, and protected if one of them is" {
   var whole = two_tangles()
   whole.items[6].is_protected = true
-  piece = Piece(whole, Links(whole, _ => true), [1, 3])
+  piece = Piece(Bundled(whole), Links(whole, _ => true), [1, 3])
   expect piece.puzzle.arcs == [Arc { from: 0, to: 1 }, Arc { from: 1, to: 0 }]
   expect piece.edges == [[2, 6], [1, 4]]
   expect piece.puzzle.items[0].is_protected
@@ -17,7 +17,7 @@ test "parallel edges are weighed together, and protected if one of them is" {
 
 test "each parallel edge gets a loop of its own, and other tangles are left alone" {
   whole = two_tangles()
-  piece = Piece(whole, Links(whole, _ => true), [1, 3])
+  piece = Piece(Bundled(whole), Links(whole, _ => true), [1, 3])
   var found = Draft(piece.puzzle, [0, 1])
   found.is_removed[1] = true
   found.reasons[1] = [1, 0]

@@ -34,6 +34,8 @@ pub fn Puzzle.origin_of(self, item: Size) -> Size {
   }
 }
 
+pub fn Puzzle.all_edges(self) -> List<Size> { List.filled_by(@arcs.size, edge => Size(edge)) }
+
 pub fn Puzzle.removable_items(self) -> List<Size> {
   List.filled_by(@items.size, item => Size(item)).filter(item => not @items[item].is_protected)
 }

@@ -3,16 +3,18 @@
 // Moving single nodes can't trade a heavy cut for light ones that are far from it. But a full
 // packing uses up an item on every loop, and all those items together weigh no more than the lower
 // bound times the length of its longest loop.
+import ./bundles { Bundled }
 import ./draft { Draft }
 import ./lineup { Lineup }
 import ./links { Links }
-import ./puzzle { PackedLoop, Puzzle }
+import ./puzzle { PackedLoop }
 
 // Changes the draft in each component where the second try is lighter, and returns whether it did.
-pub fn lighten(puzzle: Puzzle, links: Links, packing: [PackedLoop], edit draft: Draft) -> Bool {
+pub fn lighten(bundled: Bundled, links: Links, packing: [PackedLoop], edit draft: Draft) -> Bool {
+  puzzle = bundled.puzzle
   if draft.cost(puzzle) == packing.sum(packed => packed.amount) { return false }
 
-  other = second_try(puzzle, links, packing, draft) else return false
+  other = second_try(bundled, links, packing, draft) else return false
   var savings = List.filled(puzzle.node_count, 0)
   for index, item in puzzle.items {
     edit saving = savings[links.components[puzzle.origin_of(index)]]
@@ -39,10 +41,13 @@ pub fn lighten(puzzle: Puzzle, links: Links, packing: [PackedLoop], edit draft: 
 // Removes all that's used up as well, and then puts back what it can, starting with the cuts that
 // aren't. None of those stays removed, unless the packing stopped early. Returns none if there's
 // nothing more to remove.
-fn second_try(puzzle: Puzzle, links: Links, packing: [PackedLoop], first: Draft) -> Draft? {
+fn second_try(bundled: Bundled, links: Links, packing: [PackedLoop], first: Draft) -> Draft? {
+  puzzle = bundled.puzzle
   var spare = puzzle.items.map(item => Int(item.weight))
   for packed in packing {
-    for edge in packed.edges { spare[puzzle.item_of(edge)] -= packed.amount }
+    for edge in packed.edges {
+      spare[bundled.item_for(bundled.original.item_of(edge))] -= packed.amount
+    }
   }
 
   // Going by the links leaves out whatever is on no loop.

@@ -1,6 +1,7 @@
 // Runs the solver's steps in turn.
 import ./accounts
 import ./bound
+import ./bundles { Bundled }
 import ./draft { Draft }
 import ./edge_order
 import ./leading
@@ -80,9 +81,11 @@ pub fn solve(puzzle: Puzzle, packing_limit: Size, effort: Effort, leaders: [Size
 
 // Only the packing's length is proved of these steps, so they can otherwise be changed freely.
 // It's public for claims to name. Code should call `solve`, which checks the answer.
-pub fn propose(puzzle: Puzzle, packing_limit: Size, effort: Effort) -> Plan<Size> {
+pub fn propose(original: Puzzle, packing_limit: Size, effort: Effort) -> Plan<Size> {
   claim result.packing.sum(packed => packed.edges.size) <= packing_limit
 
+  bundled = Bundled(original)
+  puzzle = bundled.puzzle
   links = Links(puzzle, _ => true)
   var draft = match puzzle.mode {
     :edges => edge_order.choose_cuts(puzzle, links)
@@ -91,27 +94,29 @@ pub fn propose(puzzle: Puzzle, packing_limit: Size, effort: Effort) -> Plan<Size
 
   // What weighs 0 is used up even without a packing. Every limit goes on from the draft that a
   // limit of 0 ends with, so none can end up heavier.
-  try_again(puzzle, links, [], edit draft)
+  try_again(bundled, links, [], edit draft)
   first_lengths = draft.loop_lengths()
-  packing = pack_loops(puzzle, links, draft.shortest_first(), packing_limit)
-  if not packing.is_empty() { try_again(puzzle, links, packing, edit draft) }
+  packing = pack_loops(bundled, links, draft.shortest_first(), packing_limit)
+  if not packing.is_empty() { try_again(bundled, links, packing, edit draft) }
 
-  tangles = lightest.search_tangles(puzzle, links, packing, first_lengths, effort, edit draft)
+  tangles = lightest.search_tangles(bundled, links, packing, first_lengths, effort, edit draft)
 
   // The lineup is only right within each component, since the links leave out the other edges.
   var order = draft.lineup.nodes().sorted_by(node => -Int(links.components[node]))
   if puzzle.mode is :nodes { order.retain(node => not draft.is_removed[node]) }
 
   draft.find_all_reasons(puzzle, links)
-  cuts = draft.cuts()
+  cuts = bundled.cuts(draft)
   is_lightest = tangles.all(tangle => tangle.is_lightest)
   lower_bound = packing.sum(packed => packed.amount)
   Plan { cuts, cost: draft.cost(puzzle), lower_bound, packing, order, tangles, is_lightest }
 }
 
 // Tries cutting what this packing has used up instead. That never makes a tangle heavier.
-fn try_again(puzzle: Puzzle, links: Links, packing: [PackedLoop], edit draft: Draft) {
-  if not recut.lighten(puzzle, links, packing, edit draft) { return }
+fn try_again(bundled: Bundled, links: Links, packing: [PackedLoop], edit draft: Draft) {
+  if not recut.lighten(bundled, links, packing, edit draft) { return }
+
+  puzzle = bundled.puzzle
   match puzzle.mode {
     :edges => edge_order.settle(puzzle, links, edit draft)
     :nodes => node_order.settle(puzzle, links, edit draft)

@@ -84,3 +84,18 @@ pub fn clusters(seed: u64, spread: Spread) -> Graph {
   graph.edges.retain(edge => cluster_of[edge.from] <= cluster_of[edge.to])
   graph
 }
+
+// Repeats each edge up to 20 times, in a shuffled order. The copies have weights of their own, and
+// some weigh nothing.
+pub fn thickened(seed: u64, graph: Graph, spread: Spread) -> Graph {
+  var rng = random.new(seed), edges = copy graph.edges
+  for edge in graph.edges {
+    for _ in 0..rng.below(20) {
+      weight = if rng.below(8) == 0 { 0 } else { spread.draw(edit rng) }
+      edges.push(Edge { from: edge.from, to: edge.to, weight })
+    }
+  }
+
+  rng.shuffle(edit edges)
+  Graph { nodes: graph.nodes, edges }
+}

@@ -149,6 +149,11 @@ test "a plan for 6 to 10 nodes keeps the rules" (seed: u64, spread: Spread) {
   check_against_model(graph.nodes, graph.edges)
 }
 
+test "a plan for many parallel edges keeps the rules" (seed: u64, spread: Spread) {
+  graph = graphs.thickened(seed, graphs.protected_tangle(seed, spread), spread)
+  check_against_model(graph.nodes, graph.edges)
+}
+
 test "weights of any size keep the rules, or are too heavy" (
   sketches: List<Sketch>,
   weights: [Weight; 5],

@@ -91,3 +91,12 @@ test "no limit is heavier than 0, whatever the weights, protections and effort" 
     for effort in [0, rng.below(3_000_000)] { check_no_heavier(mode, graph, effort, limits) }
   }
 }
+
+test "nor where a limit stops the packing partway through many parallel edges" (
+  seed: u64,
+  mode: Mode,
+) {
+  var rng = random.new(seed)
+  graph = graphs.thickened(seed, drawn_graph(edit rng), :logarithmic)
+  check_no_heavier(mode, graph, rng.below(2) * 1_000_000, [rng.below(5_000), default_packing_limit])
+}

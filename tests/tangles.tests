@@ -94,7 +94,16 @@ test "tangles match the model, and effort decides their marks" (
   mode: Mode,
   limit: u8?,
 ) {
-  graph = graphs.clusters(seed, spread)
+  check_drawn(mode, graphs.clusters(seed, spread), limit)
+}
+
+test "so they do with many parallel edges" (seed: u64, spread: Spread, mode: Mode, limit: u8?) {
+  var graph = graphs.protected_tangle(seed, spread)
+  graph.edges.truncate(12)  // The model of tangles takes cubic time.
+  check_drawn(mode, graphs.thickened(seed, graph, spread), limit)
+}
+
+fn check_drawn(mode: Mode, graph: Graph, limit: u8?) {
   plan = mode.plan(graph, limit else default_packing_limit) catch :protected_loop(_)
       | :pinned_loop(_) {
     return
