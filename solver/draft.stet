@@ -55,7 +55,12 @@ pub fn Draft.without(puzzle: Puzzle, is_removed: [Bool]) -> Draft {
 }
 
 pub fn Draft.removed_items(self) -> List<Size> {
-  List.filled_by(@is_removed.size, item => Size(item)).filter(item => @is_removed[item])
+  var items = List<Size>()
+  for item, is_removed in @is_removed {
+    if is_removed { items.push(item) }
+  }
+
+  items
 }
 
 pub fn Draft.heaviest_first(self, puzzle: Puzzle) -> List<Size> {
@@ -136,9 +141,16 @@ pub fn Draft.try_put_back(
 
 pub fn Draft.begin_pass(edit self, puzzle: Puzzle) -> Pass {
   allowed = kept_length * puzzle.arcs.size
-  if @reasons.sum(reason => reason.size) > allowed / 2 { @forget_spare_reasons() }
-  Pass { search: Search(puzzle.node_count), room: allowed - @reasons.sum(reason => reason.size) }
+  var kept = @kept_edges()
+  if kept > allowed / 2 {
+    @forget_spare_reasons()
+    kept = @kept_edges()
+  }
+
+  Pass { search: Search(puzzle.node_count), room: allowed - kept }
 }
+
+fn Draft.kept_edges(self) -> Int { @reasons.sum(reason => reason.size) }
 
 // An item that a move brings back still has its loop, which may serve if it's removed again.
 pub fn Draft.forget_spare_reasons(edit self) {

@@ -13,6 +13,9 @@ type Tally { ins: Int = 0, outs: Int = 0, protected_ins: Int = 0, balance: Int =
 
 type Candidate { is_free: Bool, balance: Int, node: Size }
 
+// `best` has each node's best entry in the heap.
+type Queue { heap: Heap<Candidate>, best: List<Candidate?> }
+
 // Chooses the edges to cut. The protected edges must have no loop.
 pub fn choose_cuts(puzzle: Puzzle, links: Links) -> Draft {
   var draft = Draft(puzzle, greedy_order(puzzle, links))
@@ -63,21 +66,27 @@ fn greedy_order(puzzle: Puzzle, links: Links) -> List<Size> {
     for link in links.outgoing.of(node) { count_edge(edit tallies, puzzle, link.edge, 1) }
   }
 
-  // A node is queued again whenever its tally changes, which makes its earlier entries stale.
-  var queue = Heap<Candidate>()
-  for node, tally in tallies { offer(edit queue, node, tally) }
+  // A node is queued again when it gets better than its best entry. If it has got worse, that's
+  // found out when the entry comes up.
+  var queue = Queue { heap: Heap(), best: List.filled(puzzle.node_count, none) }
+  for node, tally in tallies { queue.offer(node, tally) }
 
   var front = List<Size>(), back = List<Size>(), is_placed = List.filled(puzzle.node_count, false)
-  while queue.pop(is_better) is some(candidate) {
+  while queue.heap.pop(is_better) is some(candidate) {
     node = candidate.node
-    if is_placed[node] or tallies[node].candidate(node) != candidate { continue }
+    if is_placed[node] or queue.best[node] != candidate { continue }
+    if tallies[node].candidate(node) != candidate {
+      queue.best[node] = none
+      queue.offer(node, tallies[node])
+      continue
+    }
 
     is_placed[node] = true
     if tallies[node].outs == 0 { back.push(node) } else { front.push(node) }
     for link in links.outgoing.of(node) + links.incoming.of(node) {
       if is_placed[link.node] { continue }
       count_edge(edit tallies, puzzle, link.edge, -1)
-      offer(edit queue, link.node, tallies[link.node])
+      queue.offer(link.node, tallies[link.node])
     }
   }
 
@@ -103,8 +112,11 @@ fn Tally.candidate(self, node: Size) -> Candidate? {
   if is_free or @protected_ins == 0 { Candidate { is_free, balance: @balance, node } } else { none }
 }
 
-fn offer(edit queue: Heap<Candidate>, node: Size, tally: Tally) {
-  if tally.candidate(node) is some(candidate) { queue.push(candidate, is_better) }
+fn Queue.offer(edit self, node: Size, tally: Tally) {
+  candidate = tally.candidate(node) else return
+  if @best[node] is some(queued) and not is_better(candidate, queued) { return }
+  @best[node] = candidate
+  @heap.push(candidate, is_better)
 }
 
 fn is_better(a: Candidate, b: Candidate) -> Bool {
@@ -124,7 +136,7 @@ fn improve<E>(puzzle: Puzzle, links: Links, edit lineup: Lineup, pay: fn(Int) fa
     add_pulls(edit pulls, puzzle, lineup, links.outgoing.of(node), is_successor: true)
     add_pulls(edit pulls, puzzle, lineup, links.incoming.of(node), is_successor: false)
     pulls.retain(pull => pull.neighbor != node)
-    pulls.sort_by(pull => pull.rank)
+    pulls.sort_by_int(pull => pull.rank)
 
     var price: i128 = 0
     for pull in pulls {

@@ -40,7 +40,8 @@ fn greedy_draft(puzzle: Puzzle, links: Links) -> Draft {
     has_self_loop: links.has_self_loop(node),
   })
 
-  // A node is queued again whenever its tally changes, which makes its earlier entries stale.
+  // A node's score only gets worse as its tally falls. So it's only queued again once it can be
+  // kept, or when an entry of its that's stale comes up.
   var queue = Heap<Candidate>()
   for node, tally in tallies { offer(edit queue, puzzle, node, tally) }
 
@@ -48,7 +49,11 @@ fn greedy_draft(puzzle: Puzzle, links: Links) -> Draft {
   var is_settled = List.filled(puzzle.node_count, false)
   while queue.pop(is_better) is some(candidate) {
     node = candidate.node
-    if is_settled[node] or tallies[node].candidate(puzzle, node) != candidate { continue }
+    if is_settled[node] { continue }
+    if tallies[node].candidate(puzzle, node) != candidate {
+      offer(edit queue, puzzle, node, tallies[node])
+      continue
+    }
 
     is_settled[node] = true
     match candidate.fate {
@@ -60,7 +65,10 @@ fn greedy_draft(puzzle: Puzzle, links: Links) -> Draft {
     for link in links.outgoing.of(node) { tallies[link.node].ins -= 1 }
     for link in links.incoming.of(node) { tallies[link.node].outs -= 1 }
     for link in links.outgoing.of(node) + links.incoming.of(node) {
-      if not is_settled[link.node] { offer(edit queue, puzzle, link.node, tallies[link.node]) }
+      tally = tallies[link.node]
+      if tally.is_free() and not is_settled[link.node] {
+        offer(edit queue, puzzle, link.node, tally)
+      }
     }
   }
 
@@ -69,11 +77,13 @@ fn greedy_draft(puzzle: Puzzle, links: Links) -> Draft {
   draft
 }
 
+fn Tally.is_free(self) -> Bool { @ins == 0 or @outs == 0 }
+
 // Returns none while a protected node has to wait for its neighbors.
 fn Tally.candidate(self, puzzle: Puzzle, node: Size) -> Candidate? {
   item = puzzle.items[node]
   if @has_self_loop { return Candidate { fate: :remove_now, score: 0.0, node } }
-  if @ins == 0 or @outs == 0 { return Candidate { fate: :keep, score: 0.0, node } }
+  if @is_free() { return Candidate { fate: :keep, score: 0.0, node } }
   if item.is_protected { return none }
   Candidate { fate: :remove, score: F64(item.weight) / F64(@ins * @outs), node }
 }

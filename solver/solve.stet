@@ -94,7 +94,10 @@ pub fn propose(original: Puzzle, packing_limit: Size, effort: Effort) -> Plan<Si
 
   // What weighs 0 is used up even without a packing. Every limit goes on from the draft that a
   // limit of 0 ends with, so none can end up heavier.
-  try_again(bundled, links, [], edit draft)
+  if puzzle.items.any(item => item.weight == 0 and not item.is_protected) {
+    try_again(bundled, links, [], edit draft)
+  }
+
   first_lengths = draft.loop_lengths()
   packing = pack_loops(bundled, links, draft.shortest_first(), packing_limit)
   if not packing.is_empty() { try_again(bundled, links, packing, edit draft) }
