@@ -1,12 +1,7 @@
 # Notes
 
 ## Open questions about the spec
-- **Where should a leader go if a remaining edge leads into it?** The ticket moves every leader to the
-  front, but with a→b and the leader b, that would point a→b backward and break rule 7. The rule is
-  kept: b waits for a, and the call isn't refused (see the rules on leaders below). The other nodes
-  keep their sequence, so such a leader can stay far from the front. The alternative is to pull
-  whatever leads into it forward too, which would reorder the other nodes, and put some of them ahead
-  of leaders that could have come first.
+None.
 
 ## Rules that must always hold
 They hold at any effort, and with any leaders.
@@ -44,8 +39,7 @@ They hold at any effort, and with any leaders.
   `:too_heavy`, and last a loop.
 - If there's a loop of protected edges, `cut_nodes` gives that as its reason, even if there's also a
   loop of nodes that have to stay.
-- Every cut's loop is listed. It repeats no node, and is short but not always the shortest.
-- The ordinary search doesn't stop early. Effort only limits the search that follows it.
+- A cut's loop repeats no node, and is short but not always the shortest.
 - Lighter cuts are passed over, and the tangle stays unmarked, if they'd lengthen its listed loops by
   more than 20 million edges plus 20 for each edge that it has. That never applies to a tangle that
   `thorough` promises to settle. Their length beforehand is that of the cuts the search started from,

@@ -96,11 +96,13 @@ For larger graphs the minimum isn't known, so nor is how much of the gap is the 
 | Random | 10,000 | 50,000 | 0.7 s | 2.2 | 0.4 s | 3.4 |
 | Random | 100,000 | 300,000 | 14 s | 2.8 | 8 s | 4.6 |
 
-Some graphs of that size take over a minute. `cut_nodes` takes 80 s on a grid of 100,000 nodes whose rows and columns are rings, since each round of moves gains little. `cut_edges` takes 70 s on 300,000 random edges with weights up to 2^39, mostly to pack loops.
+Some graphs of that size take over a minute. `cut_nodes` takes 80 s on a grid of 100,000 nodes whose rows and columns are rings, since each round of moves gains little. `cut_edges` takes 70 s on 300,000 random edges with weights up to 2^39, mostly to pack loops. Packing is slow too where long loops pass through many wide stages: a ring of 100 nodes with 1,500 two-edge paths of different weights at each step takes minutes. The ordinary search doesn't stop early, and `effort` only limits the search that follows it.
 
-A node with more than 512 edges in or out is searched a part at a time, which keeps it fast but can miss a shorter loop and so lower the bound.
+A node with more than 512 edges in or out is searched a part at a time, which keeps it fast but can miss a shorter loop and so lower the bound. More than 8 parallel edges are searched as one, so you can pass an edge for each match or each import. The plan still lists each of them by itself.
 
-Each cut takes a search, and its loop is listed in full, so many cuts with very long loops take time and memory to match: 8,000 cuts whose loops average 4,000 edges take 1 GB. The packing stops once its loops have 20 million edges between them, which leaves the bound true but weaker, and may leave the plan heavier. Both calls take a `packing_limit` to change that. 0 skips the packing, and then nothing limits how far the plan can be from the lightest.
+A call's memory is in proportion to your graph and the plan that you get back, apart from a table of up to 32 MB if you ask for effort. But every cut's loop is listed in full, and no setting avoids that. So many cuts with very long loops take time and memory to match: 8,000 cuts whose loops average 4,000 edges take 750 MB with their packing.
+
+The packing stops once its loops have 20 million edges between them, which leaves the bound true but weaker, and may leave the plan heavier. Both calls take a `packing_limit` to change that. All tangles share that one limit, so a large one that uses it up can leave another heavier. A higher limit or more effort is the remedy. 0 skips the packing, and then nothing limits how far the plan can be from the lightest. No other limit gives a heavier plan than 0 does at the same effort.
 
 ## Asking for the lightest plan
 Both calls take an `effort`, a whole number from 0, as in `cut_edges(edges, effort: thorough)`. At the default of 0, a tangle is marked just when its cost equals its bound. Above 0, each unmarked tangle is searched for lighter cuts, and gets the whole effort to itself. It's marked if that settles the matter, and otherwise keeps the lightest cuts found.
@@ -144,9 +146,9 @@ cut_edges(edges, leaders: ["app", "cli"]).order   // app, cli, tests, core
 cut_edges(edges, leaders: ["core", "app"]).order  // app, tests, cli, core
 ```
 
-**Every remaining edge still points forward,** so a leader waits for the nodes that lead into it, as `core` does here. Each place goes to the first leader that's free to take it, or else to the next of the other nodes. So a league can pass all its teams in the order of its tiebreak, and the table is topped by the first of them that the cuts allow.
+**Every remaining edge still points forward,** so a leader waits for the nodes that lead into it, as `core` does here. It pulls nothing forward, so it can come late, even behind nodes that have nothing to do with it. Naming the nodes that lead into it as leaders too brings it forward. Each place goes to the first leader that's free to take it, or else to the next of the other nodes. So a league can pass all its teams in the order of its tiebreak, and the table is topped by the first of them that the cuts allow.
 
-Only the order changes. The rest of the plan, and any refusal, is the same as without leaders. 100,000 leaders add at most about 0.2 s on the graphs of 300,000 edges in test/leaders.stet.
+Only the order changes. The rest of the plan, and any refusal, is the same as without leaders. So leaders may give an order that moving one node would improve. 100,000 leaders add at most about 0.2 s on the graphs of 300,000 edges in test/leaders.stet.
 
 ## What's proved, and what's tested
 The search itself isn't proved. Its answer is **checked on every call**, and a wrong one would panic. What's **proved** is that an answer which passes those checks keeps these rules, in both modes, at any effort, with any leaders and in terms of your own edges and nodes (promises.stet defines the terms):
@@ -178,7 +180,9 @@ The rest is **only tested**:
 - That more effort never makes a plan heavier, and the other rules about effort above, on drawn graphs at rising efforts. That `thorough` settles what it promises is tested on drawn tangles of 20 nodes and of 16 items. test/effort.stet holds large, tiny and endless searches to limits on time and memory, with room for a slower machine.
 - Where the leaders and the other nodes go in the order, against a model, and that leaders change no bound, packing, tangle, mark or refusal. test/leaders.stet fails if 100,000 of them add a second.
 - That a call returns, with no overflow and no check that panics. Drawn graphs of up to 10 nodes are compared with a model that finds the true minimum, and those of 5 nodes also get weights up to the largest Int. Fixed graphs go up to a million edges (test/large.stet).
-- How light the plans are and how close the bounds, since a heavy plan and an empty packing would keep every rule above. Drawn graphs test the limit on the cost that's given above, and that loops which share nothing removable get the lightest plan. A test fails if a figure for cost or bound in either table under "How good, and how fast" gets worse. Those times aren't tested, and nothing limits a call's time. The graphs in test/hubs.stet, where a few nodes have very many edges, get 30 seconds each, but others of that kind take minutes (REVIEWS.md).
+- How light the plans are and how close the bounds, since a heavy plan and an empty packing would keep every rule above. Drawn graphs test the limit on the cost that's given above, and that loops which share nothing removable get the lightest plan. A test fails if a figure for cost or bound in either table under "How good, and how fast" gets worse. Those times aren't tested, and nothing limits a call's time. The graphs in test/hubs.stet, where a few nodes have very many edges, get 30 seconds each. Long chains (test/chains.stet, test/small_plans.stet) and rings of parallel edges (test/parallel.stet) get 10. Other graphs of those kinds may be slower.
+- That no packing limit gives a heavier plan than 0, on drawn graphs with weights of 0 among the rest, with and without effort.
+- That memory is in proportion to the graph and the plan. test/memory.stet allows drawn graphs of long chains 500 bytes for each node or edge, and 40 for each edge of the plan's loops.
 - That in `cut_edges` without leaders, moving one node in `order` wouldn't lower the cost. With leaders it might, since they change the order but not the cuts.
 - That no more loops would fit in a full packing, and that no loop repeats a node.
 - That other names give the same answers as Ints, and that the weights which are ignored change nothing.
