@@ -27,8 +27,6 @@ pub fn pack_loops(bundled: Bundled, links: Links, cuts: [Size], limit: Size) -> 
     invariant total_length == packing.sum(packed => packed.edges.size) and total_length <= limit
 
     while packer.loop_through(bundled.puzzle, links, cut) is some(arcs) {
-      invariant total_length == packing.sum(packed => packed.edges.size) and total_length <= limit
-
       var left = packer.fill(bundled.puzzle, arcs)
       while left.amount > 0 {
         invariant total_length == packing.sum(packed => packed.edges.size) and total_length <= limit
