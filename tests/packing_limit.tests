@@ -1,6 +1,7 @@
 // No packing limit may give a heavier plan than a limit of 0 at the same effort.
 import cyclebreaker { Edge, Effort, cut_edges, cut_nodes, default_packing_limit }
 import random
+import ../bench/shapes { chains }
 import ./graphs { Graph, Mode }
 import ./helpers { edge, node }
 
@@ -99,4 +100,11 @@ test "nor where a limit stops the packing partway through many parallel edges" (
   var rng = random.new(seed)
   graph = graphs.thickened(seed, drawn_graph(edit rng), :logarithmic)
   check_no_heavier(mode, graph, rng.below(2) * 1_000_000, [rng.below(5_000), default_packing_limit])
+}
+
+test "nor on chains, whose loops may be too long for the search to keep" (seed: u64, mode: Mode) {
+  var rng = random.new(seed)
+  (nodes, edges) = chains(seed, 60 + rng.below(100))
+  graph = Graph { nodes, edges }
+  check_no_heavier(mode, graph, rng.below(2) * 1_000_000, [rng.below(3_000), default_packing_limit])
 }
