@@ -2,12 +2,8 @@ import cyclebreaker { Edge, Node, Plan, cut_edges, cut_nodes, thorough }
 import random
 import ../bench/shapes { knot, league }
 import ./graphs { Graph, Mode, Spread }
-import ./helpers { edge, node, protected }
+import ./helpers { edge, figures, node, protected, seven_edges }
 import ./model
-
-fn figures<N: Owned>(plan: Plan<N>) -> (Int, Int, Bool) {
-  (plan.cost, plan.lower_bound, plan.is_lightest)
-}
 
 test "at any effort, a graph without loops is marked and a protected loop is refused" {
   effort = each(0, 1, thorough, Int.max_value())
@@ -20,16 +16,7 @@ test "at any effort, a graph without loops is marked and a protected loop is ref
 }
 
 test "thorough effort finds lighter edges to cut" {
-  edges = [
-    edge("a", "b", 9),
-    edge("a", "c", 7),
-    edge("b", "c", 4),
-    edge("c", "a", 7),
-    edge("c", "d", 7),
-    edge("d", "a", 3),
-    edge("d", "b", 3),
-  ]
-
+  edges = seven_edges()
   expect figures(cut_edges(edges)) == (13, 11, false)
   plan = cut_edges(edges, effort: thorough)
   expect figures(plan) == (11, 11, true) and plan.cuts.map(cut => cut.index) == [1, 2]

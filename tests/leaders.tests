@@ -1,7 +1,7 @@
 import cyclebreaker { Edge, Plan, cut_edges, cut_nodes, default_packing_limit, thorough }
 import random
 import ./graphs { Graph, Mode, Spread }
-import ./helpers { edge, node, protected }
+import ./helpers { edge, node, protected, seven_edges }
 import ./model
 
 fn names(words: Str) -> List<Text> { words.words().map(word => Text(word)) }
@@ -44,17 +44,7 @@ test "a cut edge doesn't hold a leader back, and the tangles stay as they are" {
 }
 
 test "leaders head the order that effort has found" {
-  edges = [
-    edge("a", "b", 9),
-    edge("a", "c", 7),
-    edge("b", "c", 4),
-    edge("c", "a", 7),
-    edge("c", "d", 7),
-    edge("d", "a", 3),
-    edge("d", "b", 3),
-    edge("e", "f", 1),
-  ]
-
+  edges = seven_edges() + [edge("e", "f")]
   (leaders, order) = each(("", "e f c d a b"), ("c", "c e f d a b"))
   plan = cut_edges(edges, effort: thorough, leaders: names(leaders))
   expect plan.order == names(order)
@@ -87,6 +77,30 @@ test "a leader waits for the nodes that lead into it, and no longer" {
 test "a leader that waits holds up no later one, and doesn't reorder the others" {
   expect order_of(funnel(), "e d a") == "a c b d e"
   expect order_of([edge("a", "b"), edge("c", "d")], each("", "b")) == "c d a b"
+}
+
+test "a leader pulls nothing forward, unless what leads into it is named too" {
+  edges = [edge("t", "a"), edge("x", "y"), edge("y", "z")]
+  expect order_of(edges, "a") == "x y z t a"
+  expect order_of(edges, "t a") == "t a x y z"
+}
+
+test "the cuts stay the same even if the leaders' order has a lighter move" {
+  edges = [
+    edge("e", "c", 9),
+    edge("b", "e", 3),
+    edge("b", "c", 4),
+    edge("a", "b", 5),
+    edge("d", "b", 7),
+    edge("c", "a", 2),
+    edge("b", "d", 6),
+    edge("e", "d", 4),
+  ]
+
+  (leaders, order) = each(("", "e a d b c"), ("a", "a e d b c"))
+  plan = cut_edges(edges, leaders: names(leaders))
+  expect plan.order == names(order)
+  expect plan.cuts.map(cut => cut.index) == [1, 5, 6] and plan.cost == 11 and plan.lower_bound == 9
 }
 
 // Up to 12 names for a graph of ten nodes, so some are repeated and some are unknown.

@@ -1,5 +1,5 @@
 // No packing limit may give a heavier plan than a limit of 0 at the same effort.
-import cyclebreaker { Edge, Effort, cut_edges, cut_nodes, default_packing_limit }
+import cyclebreaker { Edge, Effort, cut_edges, cut_nodes, default_packing_limit, thorough }
 import random
 import ../bench/shapes { chains }
 import ./graphs { Graph, Mode }
@@ -42,6 +42,29 @@ test "nor does an edge that weighs 0" {
 
   expect cut_edges(edges, packing_limit: 0).cost == 7
   expect cut_edges(edges).cost == 7
+}
+
+// Each tangle's cost, bound and mark.
+fn two_tangles_at(limit: Size, effort: Effort) -> List<(Int, Int, Bool)> {
+  edges = [
+    link("ab", 300),
+    link("ad", 2),
+    link("de", 2),
+    link("ea", 100),
+    link("ce", 200),
+    link("bc"),
+    link("xy", 5),
+    link("yx", 7),
+  ]
+
+  cut_edges(edges, limit, effort).tangles
+    .map(tangle => (tangle.cost, tangle.lower_bound, tangle.is_lightest))
+}
+
+test "a tangle that uses up the limit can leave another heavier, until there's effort" {
+  expect two_tangles_at(each(9, default_packing_limit), 0) == [(3, 3, true), (5, 5, true)]
+  expect two_tangles_at(2, 0) == [(100, 0, false), (5, 5, true)]
+  expect two_tangles_at(2, thorough) == [(3, 0, true), (5, 5, true)]
 }
 
 // Each tangle is held to the rule, so that a gain in one can't hide a loss in another.
