@@ -7,6 +7,7 @@ import ./draft { Draft }
 import ./edge_order
 import ./meter { Meter }
 import ./piece { Piece }
+import ./search { Search }
 
 // A plan lists every cut's loop, which can take memory that grows with the square of the graph. So
 // a search may only lengthen a tangle's loops by this many edges in all, at 8 bytes each, and by 20
@@ -74,14 +75,16 @@ fn Best.put_back_needless(self, piece: Piece, edit draft: Draft, edit meter: Met
   meter.spend_on_sorting(piece.puzzle.arcs.size)
   draft.forget_spare_reasons()
 
-  var pass = draft.begin_pass(piece.puzzle), has_changed = false, length = 0
+  var search = Search(piece.puzzle.node_count), has_changed = false, length = 0
   for item in draft.heaviest_first(piece.puzzle) {
-    before = pass.search.links_followed()
-    if draft.try_put_back(piece.puzzle, piece.links, edit pass, item) { has_changed = true }
+    before = search.links_followed()
+    is_back = draft.try_put_back(piece.puzzle, piece.links, edit search, item)
+    if is_back { has_changed = true }
 
+    own_length = if is_back { 0 } else { draft.loop_length(item) }
     degree = if piece.puzzle.mode is :nodes { piece.links.degree(item) } else { 0 }
-    meter.spend_on_links(pass.search.links_followed() - before + degree + draft.lengths[item])
-    length += draft.lengths[item] * piece.cut_count(item)
+    meter.spend_on_links(search.links_followed() - before + degree + own_length)
+    length += own_length * piece.cut_count(item)
     if length > @max_length { fail TooLong {} }
   }
 

@@ -81,7 +81,7 @@ pub fn Bundled.removed_items(self, draft: Draft) -> List<Size> {
 // The same with their loops, so this has to follow the draft's `find_all_reasons`.
 pub fn Bundled.cuts(self, draft: Draft) -> List<Cut> {
   @removed_items(draft).map(index => {
-    var restores: Loop = draft.reasons[@item_for(index)].map(arc => Size(@edges.of(arc)[0].edge))
+    var restores: Loop = draft.loop_of(@item_for(index)).map(arc => Size(@edges.of(arc)[0].edge))
     if @puzzle.mode is :edges { restores[0] = index }
     Cut { index, restores }
   })

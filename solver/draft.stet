@@ -3,45 +3,23 @@ import ./lineup { Lineup }
 import ./links { Links }
 import ./meter { Meter, OutOfEffort }
 import ./puzzle { Loop, Puzzle }
+import ./reasons { Reason, Reasons }
 import ./search { Search, Start }
 import ./waypoints { Waypoints }
-
-// A draft's loops can grow with the square of the graph, even if the plan's turn out to be short.
-// So it keeps those of up to this many edges, and longer ones only until it has this many for each
-// edge of the graph. Any other is found again when it's wanted.
-const kept_length = 16
 
 // The most links to try for a shorter loop, once a waypoint has shown that a cut is needed.
 const brief_search = 500
 
 // Every link that's left after the removals points forward in the lineup.
-pub data Draft {
-  lineup: Lineup,
-  is_removed: List<Bool>,
-  // For each item, the last loop that was found to need its removal. It's an empty list if there
-  // was none, or it wasn't kept.
-  reasons: List<Loop>,
-  // The length of each cut's loop, whether it was kept or not. If it wasn't, there may be a much
-  // shorter one.
-  lengths: List<Size>,
-}
-
-// One pass of putting items back, during which nothing more is removed.
-pub type Pass {
-  pub readonly search: Search,
-  // How many more edges of long loops the draft may keep.
-  room: Int,
-  // The node halfway round the last loop that wasn't kept.
-  halfway: Size = 0,
-}
+// An item that isn't removed may still have a reason, which may serve if it's removed again.
+pub data Draft { lineup: Lineup, is_removed: List<Bool>, reasons: Reasons }
 
 // Nothing is marked as removed yet, so that's up to the caller.
 pub fn Draft.new(puzzle: Puzzle, order: [Size]) -> Draft {
   Draft {
     lineup: Lineup(order),
     is_removed: List.filled(puzzle.items.size, false),
-    reasons: List.filled(puzzle.items.size, Loop()),
-    lengths: List.filled(puzzle.items.size, Size(0)),
+    reasons: Reasons(puzzle),
   }
 }
 
@@ -67,28 +45,52 @@ pub fn Draft.heaviest_first(self, puzzle: Puzzle) -> List<Size> {
   @removed_items().sorted_by(item => -puzzle.items[item].weight)
 }
 
+// Every cut has one once the needless ones have been put back. It may be an estimate.
+pub fn Draft.loop_length(self, cut: Size) -> Size {
+  @reasons.of(cut).length() else panic("the cut is known to be needed")
+}
+
+// Every cut has one after `find_all_reasons`.
+pub fn Draft.loop_of(self, cut: Size) -> [Size] {
+  :kept(steps) = @reasons.of(cut) else panic("the cut's loop was kept")
+  steps
+}
+
 // The removed items, by the lengths of their loops.
 pub fn Draft.shortest_first(self) -> List<Size> {
-  @removed_items().sorted_by(item => @lengths[item])
+  @removed_items().sorted_by(item => @loop_length(item))
 }
 
 // For each item, the length of its loop if it's removed, and else 0.
 pub fn Draft.loop_lengths(self) -> List<Size> {
-  List.filled_by(@lengths.size, item => if @is_removed[item] { @lengths[item] } else { 0 })
+  List.filled_by(@is_removed.size, item => if @is_removed[item] { @loop_length(item) } else { 0 })
 }
 
 pub fn Draft.cost(self, puzzle: Puzzle) -> Int {
   @removed_items().sum(item => puzzle.items[item].weight)
 }
 
+// Sets both whether an item is removed, and why.
+pub fn Draft.set_item(edit self, item: Size, is_removed: Bool, take reason: Reason) {
+  @is_removed[item] = is_removed
+  @reasons.set(item, reason)
+}
+
+// Forgets the reasons of the items that aren't removed.
+pub fn Draft.forget_spare_reasons(edit self) {
+  for item, is_removed in @is_removed {
+    if not is_removed { @reasons.set(item, :unknown) }
+  }
+}
+
 // Finds the loops that weren't kept, and keeps them all. So it's only for cuts that go into the
 // plan, each of which has to be needed.
 pub fn Draft.find_all_reasons(edit self, puzzle: Puzzle, links: Links) {
   var search = Search(puzzle.node_count)
-  for item in @removed_items().filter(item => @reasons[item].is_empty()) {
+  for item in @removed_items().filter(item => @reasons.of(item) is not :kept(_)) {
     @is_removed[item] = false
-    @reasons[item] = @make_room(puzzle, links, edit search, item) else panic("every cut is needed")
-    @is_removed[item] = true
+    steps = @make_room(puzzle, links, edit search, item) else panic("every cut is needed")
+    @set_item(item, is_removed: true, reason: :kept(steps))
   }
 }
 
@@ -101,18 +103,20 @@ pub fn Draft.put_back_needless(edit self, puzzle: Puzzle, links: Links) -> Bool 
 
 // The same, for just these removed items and in this order.
 pub fn Draft.put_back(edit self, puzzle: Puzzle, links: Links, items: [Size]) -> Bool {
-  var pass = @begin_pass(puzzle), waypoints = Waypoints(puzzle), has_changed = false
-  var followed_before = 0
+  if @reasons.is_crowded() { @forget_spare_reasons() }
+
+  var search = Search(puzzle.node_count), waypoints = Waypoints(puzzle)
+  var has_changed = false, followed_before = 0
   for item in items {
     if waypoints.lengths[item] is some(length) {
-      @renew_reason(puzzle, links, edit pass, item, length)
-    } else if @try_put_back(puzzle, links, edit pass, item) {
+      @renew_reason(puzzle, links, edit search, item, length)
+    } else if @try_put_back(puzzle, links, edit search, item) {
       has_changed = true
-    } else if @reasons[item].is_empty() {
+    } else if @reasons.of(item) is :dropped(dropped) {
       // A waypoint may show nothing, so it waits until the searches have taken as long as it will.
-      followed = pass.search.links_followed()
+      followed = search.links_followed()
       if followed - followed_before >= puzzle.node_count + puzzle.arcs.size {
-        waypoints.add(puzzle, links, @is_removed, pass.halfway)
+        waypoints.add(puzzle, links, @is_removed, dropped.halfway)
         followed_before = followed
       }
     }
@@ -121,42 +125,26 @@ pub fn Draft.put_back(edit self, puzzle: Puzzle, links: Links, items: [Size]) ->
   has_changed
 }
 
-// The same, for one removed item.
+// Puts back one removed item and returns true, or else gives it a reason that's kept or dropped.
 pub fn Draft.try_put_back(
   edit self,
   puzzle: Puzzle,
   links: Links,
-  edit pass: Pass,
+  edit search: Search,
   item: Size,
 ) -> Bool {
   @is_removed[item] = false
-  if not @is_intact(puzzle, @reasons[item]) {
-    reason = @make_room(puzzle, links, edit pass.search, item) else []
-    @set_reason(puzzle, edit pass, item, reason)
+  if not @has_intact_loop(puzzle, item) {
+    steps = @make_room(puzzle, links, edit search, item) else {
+      @reasons.set(item, :unknown)
+      return true
+    }
+
+    @reasons.record(puzzle, item, steps)
   }
 
-  @is_removed[item] = @lengths[item] > 0
-  not @is_removed[item]
-}
-
-pub fn Draft.begin_pass(edit self, puzzle: Puzzle) -> Pass {
-  allowed = kept_length * puzzle.arcs.size
-  var kept = @kept_edges()
-  if kept > allowed / 2 {
-    @forget_spare_reasons()
-    kept = @kept_edges()
-  }
-
-  Pass { search: Search(puzzle.node_count), room: allowed - kept }
-}
-
-fn Draft.kept_edges(self) -> Int { @reasons.sum(reason => reason.size) }
-
-// An item that a move brings back still has its loop, which may serve if it's removed again.
-pub fn Draft.forget_spare_reasons(edit self) {
-  for item, is_removed in @is_removed {
-    if not is_removed { @reasons[item] = [] }
-  }
+  @is_removed[item] = true
+  false
 }
 
 // This is for a cut that's known to restore a loop of this length. The packing goes by the lengths,
@@ -165,15 +153,16 @@ fn Draft.renew_reason(
   edit self,
   puzzle: Puzzle,
   links: Links,
-  edit pass: Pass,
+  edit search: Search,
   item: Size,
   length: Size,
 ) {
   @is_removed[item] = false
-  if not @is_intact(puzzle, @reasons[item]) {
-    reason = @find_short_loop(puzzle, links, edit pass.search, item) else []
-    @set_reason(puzzle, edit pass, item, reason)
-    if @lengths[item] == 0 { @lengths[item] = length }
+  if not @has_intact_loop(puzzle, item) {
+    match take @find_short_loop(puzzle, links, edit search, item) {
+      some(steps) => @reasons.record(puzzle, item, steps)
+      none => @reasons.set(item, :estimated(length))
+    }
   }
 
   @is_removed[item] = true
@@ -198,20 +187,9 @@ fn Draft.find_short_loop(
   reason
 }
 
-fn Draft.set_reason(edit self, puzzle: Puzzle, edit pass: Pass, item: Size, take reason: Loop) {
-  @lengths[item] = reason.size
-  pass.room += @reasons[item].size
-  if reason.size > max(kept_length, pass.room) {
-    pass.halfway = puzzle.arcs[reason[reason.size / 2]].from
-    reason = []
-  }
-
-  pass.room -= reason.size
-  @reasons[item] = reason
-}
-
-fn Draft.is_intact(self, puzzle: Puzzle, reason: Loop) -> Bool {
-  not reason.is_empty() and reason.all(edge => not @is_removed[puzzle.item_of(edge)])
+// Whether an item's loop was kept, and nothing on it is removed.
+fn Draft.has_intact_loop(self, puzzle: Puzzle, item: Size) -> Bool {
+  @reasons.of(item) is :kept(steps) and steps.all(edge => not @is_removed[puzzle.item_of(edge)])
 }
 
 // Reorders the lineup so that an item that has just been put back points forward, or else returns

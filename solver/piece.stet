@@ -6,6 +6,7 @@ import ./bundles { Bundled }
 import ./draft { Draft }
 import ./links { Links }
 import ./puzzle { Arc, Item, Puzzle }
+import ./reasons { Reason }
 
 pub data Piece {
   puzzle: Puzzle,
@@ -66,11 +67,14 @@ pub fn Piece.copy_back(self, take draft: Draft, edit whole: Draft) {
 
   for item, is_removed in draft.is_removed {
     for original in @originals(item) {
-      whole.is_removed[original] = is_removed
-      edit reason = whole.reasons[original]
-      reason = if is_removed { draft.reasons[item].map(arc => @edges[arc][0]) } else { [] }
-      if is_removed and @puzzle.mode is :edges { reason[0] = original }
-      whole.lengths[original] = draft.lengths[item]
+      var reason: Reason = :unknown
+      if is_removed {
+        var steps = draft.loop_of(item).map(arc => @edges[arc][0])
+        if @puzzle.mode is :edges { steps[0] = original }
+        reason = :kept(steps)
+      }
+
+      whole.set_item(original, is_removed, reason)
     }
   }
 }

@@ -19,12 +19,11 @@ test "each parallel edge gets a loop of its own, and other tangles are left alon
   whole = two_tangles()
   piece = Piece(Bundled(whole), Links(whole, _ => true), [1, 3])
   var found = Draft(piece.puzzle, [0, 1])
-  found.is_removed[1] = true
-  found.reasons[1] = [1, 0]
+  found.set_item(1, is_removed: true, reason: :kept([1, 0]))
 
   var draft = Draft(whole, [2, 3, 0, 1])
   for edge in [0, 2, 6] { draft.is_removed[edge] = true }
   piece.copy_back(found, edit draft)
   expect draft.removed_items() == [0, 1, 4] and draft.lineup.nodes() == [1, 3, 2, 0]
-  expect draft.reasons[1] == [1, 2] and draft.reasons[4] == [4, 2]
+  expect draft.loop_of(1) == [1, 2] and draft.loop_of(4) == [4, 2]
 }

@@ -30,9 +30,7 @@ pub fn lighten(bundled: Bundled, links: Links, packing: [PackedLoop], edit draft
   draft.lineup = Lineup(unchanged + other.lineup.nodes().filter(node => is_lighter[node]))
   for item in 0..puzzle.items.size {
     if not is_lighter[puzzle.origin_of(item)] { continue }
-    draft.is_removed[item] = other.is_removed[item]
-    draft.reasons[item] = other.reasons[item]
-    draft.lengths[item] = other.lengths[item]
+    draft.set_item(item, other.is_removed[item], other.reasons.of(item))
   }
 
   true
