@@ -7,6 +7,7 @@ import ./draft { Draft }
 import ./edge_order
 import ./meter { Meter }
 import ./piece { Piece }
+import ./putting_back { try_put_back }
 import ./search { Search }
 
 // A plan lists every cut's loop, which can take memory that grows with the square of the graph. So
@@ -56,7 +57,7 @@ pub fn Best.offer(edit self, piece: Piece, take draft: Draft, edit meter: Meter)
 
 // Makes every cut needed, and leaves no node whose move would lighten the edges that are cut.
 fn Best.tidy(self, piece: Piece, edit draft: Draft, edit meter: Meter) {
-  _ = @put_back_needless(piece, edit draft, edit meter)
+  _ = @put_back_and_pay(piece, edit draft, edit meter)
   if piece.puzzle.mode is :nodes { return }
 
   loop {
@@ -66,19 +67,23 @@ fn Best.tidy(self, piece: Piece, edit draft: Draft, edit meter: Meter) {
       edit draft,
       count => meter.spend_on_sorting(count),
     )
-    if not @put_back_needless(piece, edit draft, edit meter) { return }
+    if not @put_back_and_pay(piece, edit draft, edit meter) { return }
   }
 }
 
-// Does what `Draft.put_back_needless` does, and pays for each item.
-fn Best.put_back_needless(self, piece: Piece, edit draft: Draft, edit meter: Meter) -> Bool {
+// Puts back the cuts that aren't needed, heaviest first, and returns whether there were any.
+//
+// Unlike `putting_back.put_back_needless`, it uses no waypoints, but finds every cut's loop. A loop
+// that a waypoint only vouched for would have to be found later without being paid for, and its
+// estimated length might pass over cuts that are within `max_length`.
+fn Best.put_back_and_pay(self, piece: Piece, edit draft: Draft, edit meter: Meter) -> Bool {
   meter.spend_on_sorting(piece.puzzle.arcs.size)
   draft.forget_spare_reasons()
 
   var search = Search(piece.puzzle.node_count), has_changed = false, length = 0
   for item in draft.heaviest_first(piece.puzzle) {
     before = search.links_followed()
-    is_back = draft.try_put_back(piece.puzzle, piece.links, edit search, item)
+    is_back = try_put_back(piece.puzzle, piece.links, edit draft, edit search, item)
     if is_back { has_changed = true }
 
     own_length = if is_back { 0 } else { draft.loop_length(item) }

@@ -78,7 +78,7 @@ pub fn Bundled.removed_items(self, draft: Draft) -> List<Size> {
   items.filter(item => draft.is_removed[@item_for(item)])
 }
 
-// The same with their loops, so this has to follow the draft's `find_all_reasons`.
+// The same with their loops, so this has to follow `putting_back.find_all_loops`.
 pub fn Bundled.cuts(self, draft: Draft) -> List<Cut> {
   @removed_items(draft).map(index => {
     var restores: Loop = draft.loop_of(@item_for(index)).map(arc => Size(@edges.of(arc)[0].edge))

@@ -5,6 +5,7 @@ import ./lineup { Lineup }
 import ./links { Links, Link }
 import ./meter { Meter, OutOfEffort }
 import ./placing { Pull }
+import ./putting_back { put_back_needless }
 import ./puzzle { Puzzle }
 
 // A node's edges to and from the other nodes that aren't placed yet. `balance` is the weight that
@@ -38,7 +39,7 @@ pub fn settle(puzzle: Puzzle, links: Links, edit draft: Draft) {
 
     // Putting an edge back reorders the nodes, which may open up more moves.
     remove_backward(puzzle, links, edit draft)
-    if not draft.put_back_needless(puzzle, links) and not is_interrupted { return }
+    if not put_back_needless(puzzle, links, edit draft) and not is_interrupted { return }
   }
 }
 

@@ -3,6 +3,7 @@ import ./agenda { Agenda }
 import ./draft { Draft }
 import ./links { Link, Links }
 import ./placing { Pull }
+import ./putting_back { put_back_needless }
 import ./puzzle { Puzzle }
 
 // A node's edges to and from the nodes that aren't settled yet.
@@ -16,7 +17,7 @@ type Candidate { fate: Fate, score: F64, node: Size }
 // Chooses the nodes to remove. The protected nodes must have no loop.
 pub fn choose_cuts(puzzle: Puzzle, links: Links) -> Draft {
   var draft = greedy_draft(puzzle, links)
-  _ = draft.put_back_needless(puzzle, links)
+  _ = put_back_needless(puzzle, links, edit draft)
   settle(puzzle, links, edit draft)
   draft
 }
@@ -26,7 +27,7 @@ pub fn settle(puzzle: Puzzle, links: Links, edit draft: Draft) {
   loop {
     before = draft.cost(puzzle)
     improve(puzzle, links, edit draft)
-    _ = draft.put_back_needless(puzzle, links)
+    _ = put_back_needless(puzzle, links, edit draft)
     if draft.cost(puzzle) >= before { return }
   }
 }

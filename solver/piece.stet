@@ -5,6 +5,7 @@
 import ./bundles { Bundled }
 import ./draft { Draft }
 import ./links { Links }
+import ./putting_back { find_all_loops }
 import ./puzzle { Arc, Item, Puzzle }
 import ./reasons { Reason }
 
@@ -58,7 +59,7 @@ pub fn Piece.originals(self, item: Size) -> [Size] {
 
 // Gives the whole graph's draft this piece's order, cuts and reasons, for the plan.
 pub fn Piece.copy_back(self, take draft: Draft, edit whole: Draft) {
-  draft.find_all_reasons(@puzzle, @links)
+  find_all_loops(@puzzle, @links, edit draft)
   var last = whole.lineup.front()
   for node in draft.lineup.nodes() {
     whole.lineup.move_after(@nodes[node], last)

@@ -7,6 +7,7 @@ import ./bundles { Bundled }
 import ./draft { Draft }
 import ./lineup { Lineup }
 import ./links { Links }
+import ./putting_back { put_back_in_turn }
 import ./puzzle { PackedLoop }
 
 // Changes the draft in each component where the second try is lighter, and returns whether it did.
@@ -61,6 +62,6 @@ fn second_try(bundled: Bundled, links: Links, packing: [PackedLoop], first: Draf
 
   var draft = Draft { ..first, is_removed }
   items = draft.removed_items().sorted_by(item => (spare[item] == 0, -puzzle.items[item].weight))
-  _ = draft.put_back(puzzle, links, items)
+  _ = put_back_in_turn(puzzle, links, edit draft, items)
   draft
 }

@@ -10,6 +10,7 @@ import ./links { Links, max_count }
 import ./meter { Effort }
 import ./node_order
 import ./packing { pack_loops }
+import ./putting_back { find_all_loops }
 import ./puzzle { Loop, PackedLoop, Plan, Puzzle }
 import ./recut
 import ./search
@@ -108,7 +109,7 @@ pub fn propose(original: Puzzle, packing_limit: Size, effort: Effort) -> Plan<Si
   var order = draft.lineup.nodes().sorted_by(node => -Int(links.components[node]))
   if puzzle.mode is :nodes { order.retain(node => not draft.is_removed[node]) }
 
-  draft.find_all_reasons(puzzle, links)
+  find_all_loops(puzzle, links, edit draft)
   cuts = bundled.cuts(draft)
   is_lightest = tangles.all(tangle => tangle.is_lightest)
   lower_bound = packing.sum(packed => packed.amount)

@@ -4,7 +4,7 @@ import ./helpers { unweighted, weighted }
 fn tidied(puzzle: Puzzle, removed: [Size]) -> Draft {
   var draft = Draft(puzzle, List.filled_by(puzzle.node_count, node => Size(node)))
   for edge in removed { draft.is_removed[edge] = true }
-  _ = draft.put_back_needless(puzzle, Links(puzzle, _ => true))
+  _ = put_back_needless(puzzle, Links(puzzle, _ => true), edit draft)
 
   for edge, arc in puzzle.arcs {
     expect draft.is_removed[edge] or draft.lineup.rank(arc.from) < draft.lineup.rank(arc.to)
@@ -35,7 +35,7 @@ test "loops that are too long to keep are counted, and found again for the plan"
   expect cuts.sum(cut => if draft.reasons.of(cut) is :kept(steps) { steps.size } else { 0 })
     <= 16 * 400
 
-  draft.find_all_reasons(puzzle, Links(puzzle, _ => true))
+  find_all_loops(puzzle, Links(puzzle, _ => true), edit draft)
   for cut in cuts {
     expect draft.loop_of(cut) == [cut] + List.filled_by(cut - 199, edge => Size(edge))
   }
