@@ -31,7 +31,8 @@ pub type Best {
 
 // `loop_lengths` has the length of each cut's loop in the whole graph, and 0 for any other item.
 pub fn Best.new(piece: Piece, loop_lengths: [Size]) -> Best {
-  lengths = List.filled_by(piece.puzzle.items.size, item => loop_lengths[piece.originals(item)[0]])
+  lengths =
+    List.filled_by(piece.puzzle.items.size, item => loop_lengths[piece.whole_items(item)[0]])
   cuts = List.filled_by(lengths.size, item => Size(item)).filter(item => lengths[item] > 0)
   length = cuts.sum(item => lengths[item] * piece.cut_count(item))
   Best {

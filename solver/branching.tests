@@ -30,16 +30,16 @@ test "from the heaviest start and with pauses, branching finds what a table does
   seed: u64,
   mode: Mode,
 ) {
-  whole = drawn(seed, mode)
-  if search.any_loop(whole, edge => whole.items[whole.item_of(edge)].is_protected) is not none {
+  input = drawn(seed, mode)
+  if search.any_loop(input, edge => input.items[input.item_of(edge)].is_protected) is not none {
     return
   }
 
-  bundled = Bundled(whole)
-  nodes = List.filled_by(whole.node_count, node => Size(node))
-  piece = Piece(bundled, Links(bundled.puzzle, _ => true), nodes)
-  var lengths = List.filled(bundled.puzzle.items.size, Size(0))
-  for item in piece.puzzle.removable_items() { lengths[piece.originals(item)[0]] = 1 }
+  bundled = Bundled(input)
+  nodes = List.filled_by(input.node_count, node => Size(node))
+  piece = Piece(bundled, Links(bundled.whole, _ => true), nodes)
+  var lengths = List.filled(bundled.whole.items.size, Size(0))
+  for item in piece.puzzle.removable_items() { lengths[piece.whole_items(item)[0]] = 1 }
 
   var best = Best(piece, lengths), meter = Meter(Int.max_value())
   var branching = Branching(piece), steps = 100

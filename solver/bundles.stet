@@ -1,41 +1,39 @@
-// The graph with each bundle of many parallel edges as one arc, so that a search follows it once. A
-// plan that cuts nothing needlessly cuts all of a bundle or none of it.
+// The whole graph: the input with each bundle of many parallel edges as one arc, so that a search
+// follows it once. parallels.stet says how that relates to the merging in a piece.
 import ./draft { Draft }
 import ./links { Rows }
-import ./puzzle { Arc, Cut, Item, Loop, PackedLoop, Puzzle }
+import ./parallels { Parallels }
+import ./puzzle { Arc, Cut, Loop, PackedLoop, Puzzle }
 
 // Up to this many parallel edges slow a search little, and stay arcs of their own.
 const max_loose = 8
 
 pub type Bundled {
-  pub readonly original: read Puzzle,
+  pub readonly input: read Puzzle,
   // It has the same nodes, and its arcs are in the order of their first edges.
-  pub readonly puzzle: Puzzle,
-  // For each original edge, the arc that stands for it.
+  pub readonly whole: Puzzle,
+  // For each edge of the input, the arc that stands for it.
   arc_of: List<u32>,
-  // For each arc, the original edges that it stands for.
-  edges: Rows,
+  // For each arc, the edges of the input that it stands for.
+  input_edges: Parallels,
 }
 
-pub fn Bundled.new(original: Puzzle) -> Bundled {
+pub fn Bundled.new(input: Puzzle) -> Bundled {
   var arc_of = List<u32>(), arcs = List<Arc>()
-  for edge, first in first_edges(original) {
+  for edge, first in first_edges(input) {
     arc_of.push(if first == edge { u32(arcs.size) } else { arc_of[first] })
-    if first == edge { arcs.push(original.arcs[edge]) }
+    if first == edge { arcs.push(input.arcs[edge]) }
   }
 
-  edges =
-    Rows(arcs.size, original.all_edges(), edge => arc_of[edge], edge => original.arcs[edge].to)
-  items = match original.mode {
-    :edges => List.filled_by(arcs.size, arc => Item {
-      weight: edges.of(arc).sum(link => original.items[link.edge].stake()),
-      is_protected: edges.of(arc).any(link => original.items[link.edge].is_protected),
-    })
-    :nodes => original.items
+  rows = Rows(arcs.size, input.all_edges(), edge => arc_of[edge], edge => input.arcs[edge].to)
+  input_edges = Parallels { rows }
+  items = match input.mode {
+    :edges => input_edges.items(input)
+    :nodes => input.items
   }
 
-  puzzle = Puzzle { mode: original.mode, node_count: original.node_count, arcs, items }
-  Bundled { original, puzzle, arc_of, edges }
+  whole = Puzzle { mode: input.mode, node_count: input.node_count, arcs, items }
+  Bundled { input, whole, arc_of, input_edges }
 }
 
 // For each edge, the first in its bundle, which is itself if it's loose.
@@ -64,30 +62,29 @@ fn first_edges(puzzle: Puzzle) -> List<Size> {
   firsts
 }
 
-// How many original edges an arc stands for.
-pub fn Bundled.width(self, arc: Size) -> Size { @edges.of(arc).size }
+// How many edges of the input an arc stands for.
+pub fn Bundled.width(self, arc: Size) -> Size { @input_edges.of(arc).size }
 
-// The item that stands for an original one.
-pub fn Bundled.item_for(self, item: Size) -> Size {
-  if @puzzle.mode is :edges { @arc_of[item] } else { item }
+// The item of the whole graph that stands for one of the input's.
+pub fn Bundled.whole_item(self, input_item: Size) -> Size {
+  if @whole.mode is :edges { @arc_of[input_item] } else { input_item }
 }
 
-// The original items that a draft removes.
-pub fn Bundled.removed_items(self, draft: Draft) -> List<Size> {
-  items = List.filled_by(@original.items.size, item => Size(item))
-  items.filter(item => draft.is_removed[@item_for(item)])
+// The items of the input that a draft of the whole graph removes.
+pub fn Bundled.removed_input_items(self, draft: Draft) -> List<Size> {
+  items = List.filled_by(@input.items.size, item => Size(item))
+  items.filter(item => draft.is_removed[@whole_item(item)])
 }
 
 // The same with their loops, so this has to follow `putting_back.find_all_loops`.
 pub fn Bundled.cuts(self, draft: Draft) -> List<Cut> {
-  @removed_items(draft).map(index => {
-    var restores: Loop = draft.loop_of(@item_for(index)).map(arc => Size(@edges.of(arc)[0].edge))
-    if @puzzle.mode is :edges { restores[0] = index }
-    Cut { index, restores }
+  @removed_input_items(draft).map(index => Cut {
+    index,
+    restores: @input_edges.source_loop(@whole.mode, index, draft.loop_of(@whole_item(index))),
   })
 }
 
-// Turns packed loops of arcs into ones of original edges, by using up each bundle's edges in turn.
+// Turns packed loops of arcs into ones of the input, by using up each bundle's edges in turn.
 pub type Splitter {
   // For each edge, how much of its weight no loop has taken yet. It's none if that's no limit.
   spare: List<Int?>,
@@ -96,23 +93,23 @@ pub type Splitter {
 }
 
 pub fn Splitter.new(bundled: Bundled) -> Splitter {
-  original = bundled.original
+  input = bundled.input
   Splitter {
-    spare: match original.mode {
-      :edges => original.items.map(item => if item.is_protected { none } else { Int(item.weight) })
-      :nodes => List.filled(original.arcs.size, none)
+    spare: match input.mode {
+      :edges => input.items.map(item => if item.is_protected { none } else { Int(item.weight) })
+      :nodes => List.filled(input.arcs.size, none)
     },
-    used_up: List.filled(bundled.puzzle.arcs.size, u32(0)),
+    used_up: List.filled(bundled.whole.arcs.size, u32(0)),
   }
 }
 
-// Moves as much as it can of a loop's amount to one loop of original edges. There has to be some
+// Moves as much as it can of a loop's amount to one loop of the input's edges. There has to be some
 // left, and the arcs must have room for it.
 pub fn Splitter.split_off(edit self, bundled: Bundled, edit packed: PackedLoop) -> PackedLoop {
   var edges = Loop(), amount = packed.amount
   edges.reserve(packed.edges.size)
   for arc in packed.edges {
-    row = bundled.edges.of(arc)
+    row = bundled.input_edges.of(arc)
     while @spare[row[@used_up[arc]].edge] == 0 { @used_up[arc] += 1 }
     edge = row[@used_up[arc]].edge
     edges.push(edge)

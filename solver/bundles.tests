@@ -9,15 +9,15 @@ fn one_bundle() -> Puzzle {
 }
 
 test "many parallel edges become one arc, which is protected if one of them is" {
-  var original = one_bundle()
-  expect Bundled(original).puzzle == weighted(2, [(0, 1, 36), (1, 0, 4), (1, 0, 50)])
-  original.items[5].is_protected = true
-  expect Bundled(original).puzzle.items.map(item => item.is_protected) == [true, false, false]
+  var input = one_bundle()
+  expect Bundled(input).whole == weighted(2, [(0, 1, 36), (1, 0, 4), (1, 0, 50)])
+  input.items[5].is_protected = true
+  expect Bundled(input).whole.items.map(item => item.is_protected) == [true, false, false]
 }
 
 test "a packed loop is split among a bundle's edges, and the next goes on from there" {
-  original = one_bundle()
-  bundled = Bundled(original)
+  input = one_bundle()
+  bundled = Bundled(input)
   var splitter = Splitter(bundled), parts = List<PackedLoop>()
   for (back, amount) in [(1, 4), (2, 3)] {
     var left = PackedLoop { edges: [0, back], amount }

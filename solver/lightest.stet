@@ -22,7 +22,7 @@ pub fn search_tangles(
   effort: Effort,
   edit draft: Draft,
 ) -> List<Tangle<Size>> {
-  before = list_tangles(bundled.original, links, bundled.removed_items(draft), packing)
+  before = list_tangles(bundled.input, links, bundled.removed_input_items(draft), packing)
   if effort == 0 { return before }
 
   lengths = draft.loop_lengths()
@@ -44,7 +44,7 @@ pub fn search_tangles(
     is_settled
   })
 
-  var tangles = list_tangles(bundled.original, links, bundled.removed_items(draft), packing)
+  var tangles = list_tangles(bundled.input, links, bundled.removed_input_items(draft), packing)
   for index, is_settled in marks {
     if is_settled { tangles[index].is_lightest = true }
   }

@@ -65,6 +65,18 @@ pub fn Rows.new(
   Rows { starts, links }
 }
 
+pub fn Rows.of_lists(lists: [List<Link>]) -> Rows {
+  var rows = Rows { starts: [0], links: [] }
+  for list in lists {
+    rows.links.extend(list)
+    rows.starts.push(u32(rows.links.size))
+  }
+
+  rows
+}
+
+pub fn Rows.count(self) -> Size { @starts.size - 1 }
+
 pub fn Rows.of(self, row: Size) -> [Link] { @links[@starts[row]..@starts[row + 1]] }
 
 pub fn Links.has_self_loop(self, node: Size) -> Bool {

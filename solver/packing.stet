@@ -17,17 +17,17 @@ pub type Packer {
 // Packs loops until no other fits, or the next would bring their total length over `limit`. Every
 // loop passes through a cut, so only those are searched from. Those with short loops should come
 // first, since they use up the least weight for what they add. The loops that it returns are of
-// the original edges.
+// the input's edges.
 pub fn pack_loops(bundled: Bundled, links: Links, cuts: [Size], limit: Size) -> List<PackedLoop> {
   claim result.sum(packed => packed.edges.size) <= limit
 
-  var packer = Packer(bundled.puzzle, links), splitter = Splitter(bundled)
+  var packer = Packer(bundled.whole, links), splitter = Splitter(bundled)
   var packing = List<PackedLoop>(), total_length = 0
   for cut in cuts {
     invariant total_length == packing.sum(packed => packed.edges.size) and total_length <= limit
 
-    while packer.loop_through(bundled.puzzle, links, cut) is some(arcs) {
-      var left = packer.fill(bundled.puzzle, arcs)
+    while packer.loop_through(bundled.whole, links, cut) is some(arcs) {
+      var left = packer.fill(bundled.whole, arcs)
       while left.amount > 0 {
         invariant total_length == packing.sum(packed => packed.edges.size) and total_length <= limit
 

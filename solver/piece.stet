@@ -1,47 +1,46 @@
 // One tangle as a puzzle of its own, so that searching it takes no time for the rest of the graph.
 //
-// Parallel edges become one arc, since a plan that cuts nothing needlessly cuts all of them or
-// none. So a tangle of few nodes is a small puzzle, however many edges it has.
+// All parallel edges become one arc, so a tangle of few nodes is a small puzzle, however many edges
+// it has. parallels.stet says how a piece's numbers relate to the whole graph's and the input's.
 import ./bundles { Bundled }
 import ./draft { Draft }
-import ./links { Links }
+import ./links { Link, Links, Rows }
+import ./parallels { Parallels }
 import ./putting_back { find_all_loops }
-import ./puzzle { Arc, Item, Puzzle }
+import ./puzzle { Arc, Puzzle }
 import ./reasons { Reason }
 
 pub data Piece {
   puzzle: Puzzle,
   links: Links,
   // For each node, its number in the whole graph.
-  nodes: List<Size>,
-  // For each arc, the edges of the whole graph that it stands for.
-  edges: List<List<Size>>,
-  // For each arc, how many of the caller's edges those come to, since some may be bundles.
+  whole_nodes: List<Size>,
+  // For each arc, the arcs of the whole graph that it stands for.
+  whole_arcs: Parallels,
+  // For each arc, how many edges of the input those come to, since some may be bundles.
   widths: List<Int>,
 }
 
-// `nodes` has to be a tangle's, in rising order.
-pub fn Piece.new(bundled: Bundled, links: Links, nodes: [Size]) -> Piece {
-  whole = bundled.puzzle
-  var parallels = Map<Arc, List<Size>>()
-  for from, node in nodes {
+// `whole_nodes` has to be a tangle's, in rising order.
+pub fn Piece.new(bundled: Bundled, links: Links, whole_nodes: [Size]) -> Piece {
+  var rows = Map<Arc, List<Link>>()
+  for from, node in whole_nodes {
     for link in links.outgoing.of(node) {
-      to = nodes.partition_point(other => other < link.node)
-      parallels.get_or_insert(Arc { from, to }, []).push(link.edge)
+      to = whole_nodes.partition_point(other => other < link.node)
+      rows.get_or_insert(Arc { from, to }, []).push(link)
     }
   }
 
+  whole = bundled.whole
+  whole_arcs = Parallels { rows: Rows.of_lists(rows.values()) }
   items = match whole.mode {
-    :edges => parallels.map((_, edges) => Item {
-      weight: edges.sum(edge => whole.items[edge].stake()),
-      is_protected: edges.any(edge => whole.items[edge].is_protected),
-    })
-    :nodes => nodes.map(node => whole.items[node])
+    :edges => whole_arcs.items(whole)
+    :nodes => whole_nodes.map(node => whole.items[node])
   }
 
-  puzzle = Puzzle { mode: whole.mode, node_count: nodes.size, arcs: parallels.keys(), items }
-  widths = parallels.map((_, edges) => edges.sum(edge => bundled.width(edge)))
-  Piece { links: Links(puzzle, _ => true), puzzle, nodes, edges: parallels.values(), widths }
+  puzzle = Puzzle { mode: whole.mode, node_count: whole_nodes.size, arcs: rows.keys(), items }
+  widths = rows.map((_, row) => row.sum(link => bundled.width(link.edge)))
+  Piece { links: Links(puzzle, _ => true), puzzle, whole_nodes, whole_arcs, widths }
 }
 
 // How many cuts a plan lists if it removes this item.
@@ -50,10 +49,10 @@ pub fn Piece.cut_count(self, item: Size) -> Int {
 }
 
 // The items of the whole graph that one of this piece's stands for.
-pub fn Piece.originals(self, item: Size) -> [Size] {
+pub fn Piece.whole_items(self, item: Size) -> List<Size> {
   match @puzzle.mode {
-    :edges => @edges[item]
-    :nodes => @nodes[item..item + 1]
+    :edges => @whole_arcs.of(item).map(link => Size(link.edge))
+    :nodes => [@whole_nodes[item]]
   }
 }
 
@@ -62,20 +61,19 @@ pub fn Piece.copy_back(self, take draft: Draft, edit whole: Draft) {
   find_all_loops(@puzzle, @links, edit draft)
   var last = whole.lineup.front()
   for node in draft.lineup.nodes() {
-    whole.lineup.move_after(@nodes[node], last)
-    last = @nodes[node]
+    whole.lineup.move_after(@whole_nodes[node], last)
+    last = @whole_nodes[node]
   }
 
   for item, is_removed in draft.is_removed {
-    for original in @originals(item) {
-      var reason: Reason = :unknown
-      if is_removed {
-        var steps = draft.loop_of(item).map(arc => @edges[arc][0])
-        if @puzzle.mode is :edges { steps[0] = original }
-        reason = :kept(steps)
+    for whole_item in @whole_items(item) {
+      reason: Reason = if is_removed {
+        :kept(@whole_arcs.source_loop(@puzzle.mode, whole_item, draft.loop_of(item)))
+      } else {
+        :unknown
       }
 
-      whole.set_item(original, is_removed, reason)
+      whole.set_item(whole_item, is_removed, reason)
     }
   }
 }

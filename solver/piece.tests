@@ -1,4 +1,5 @@
 import ./helpers { weighted }
+import ./puzzle { Item }
 
 // Nodes 1 and 3 are a tangle with parallel edges both ways, and 0 and 2 are another.
 fn two_tangles() -> Puzzle {
@@ -10,7 +11,7 @@ test "parallel edges are weighed together, and protected if one of them is" {
   whole.items[6].is_protected = true
   piece = Piece(Bundled(whole), Links(whole, _ => true), [1, 3])
   expect piece.puzzle.arcs == [Arc { from: 0, to: 1 }, Arc { from: 1, to: 0 }]
-  expect piece.edges == [[2, 6], [1, 4]]
+  expect piece.whole_items(0) == [2, 6] and piece.whole_items(1) == [1, 4]
   expect piece.puzzle.items[0].is_protected
   expect piece.puzzle.items[1] == Item { weight: 5, is_protected: false }
 }

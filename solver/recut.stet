@@ -12,7 +12,7 @@ import ./puzzle { PackedLoop }
 
 // Changes the draft in each component where the second try is lighter, and returns whether it did.
 pub fn lighten(bundled: Bundled, links: Links, packing: [PackedLoop], edit draft: Draft) -> Bool {
-  puzzle = bundled.puzzle
+  puzzle = bundled.whole
   if draft.cost(puzzle) == packing.sum(packed => packed.amount) { return false }
 
   other = second_try(bundled, links, packing, draft) else return false
@@ -41,11 +41,11 @@ pub fn lighten(bundled: Bundled, links: Links, packing: [PackedLoop], edit draft
 // aren't. None of those stays removed, unless the packing stopped early. Returns none if there's
 // nothing more to remove.
 fn second_try(bundled: Bundled, links: Links, packing: [PackedLoop], first: Draft) -> Draft? {
-  puzzle = bundled.puzzle
+  puzzle = bundled.whole
   var spare = puzzle.items.map(item => Int(item.weight))
   for packed in packing {
     for edge in packed.edges {
-      spare[bundled.item_for(bundled.original.item_of(edge))] -= packed.amount
+      spare[bundled.whole_item(bundled.input.item_of(edge))] -= packed.amount
     }
   }
 

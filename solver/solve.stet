@@ -82,11 +82,11 @@ pub fn solve(puzzle: Puzzle, packing_limit: Size, effort: Effort, leaders: [Size
 
 // Only the packing's length is proved of these steps, so they can otherwise be changed freely.
 // It's public for claims to name. Code should call `solve`, which checks the answer.
-pub fn propose(original: Puzzle, packing_limit: Size, effort: Effort) -> Plan<Size> {
+pub fn propose(input: Puzzle, packing_limit: Size, effort: Effort) -> Plan<Size> {
   claim result.packing.sum(packed => packed.edges.size) <= packing_limit
 
-  bundled = Bundled(original)
-  puzzle = bundled.puzzle
+  bundled = Bundled(input)
+  puzzle = bundled.whole
   links = Links(puzzle, _ => true)
   var draft = match puzzle.mode {
     :edges => edge_order.choose_cuts(puzzle, links)
@@ -120,7 +120,7 @@ pub fn propose(original: Puzzle, packing_limit: Size, effort: Effort) -> Plan<Si
 fn try_again(bundled: Bundled, links: Links, packing: [PackedLoop], edit draft: Draft) {
   if not recut.lighten(bundled, links, packing, edit draft) { return }
 
-  puzzle = bundled.puzzle
+  puzzle = bundled.whole
   match puzzle.mode {
     :edges => edge_order.settle(puzzle, links, edit draft)
     :nodes => node_order.settle(puzzle, links, edit draft)
