@@ -3,7 +3,7 @@
 // Cuts only get here once they're fit for a plan, and the search has paid to find all their loops.
 // So it can be stopped at any point, and leaves nothing to do that could change the cost, or take
 // longer than it has already.
-import ./draft { Draft }
+import ./draft { Draft, Snapshot }
 import ./edge_order
 import ./meter { Meter }
 import ./piece { Piece }
@@ -29,18 +29,21 @@ pub type Best {
   max_length: Int,
 }
 
-// `loop_lengths` has the length of each cut's loop in the whole graph, and 0 for any other item.
-pub fn Best.new(piece: Piece, loop_lengths: [Size]) -> Best {
-  lengths =
-    List.filled_by(piece.puzzle.items.size, item => loop_lengths[piece.whole_items(item)[0]])
-  cuts = List.filled_by(lengths.size, item => Size(item)).filter(item => lengths[item] > 0)
-  length = cuts.sum(item => lengths[item] * piece.cut_count(item))
+// `start` has the cuts of the whole graph, and those in this piece are the best so far.
+pub fn Best.new(piece: Piece, start: Snapshot) -> Best {
+  var cuts = List<(Size, Size)>()
+  for item in 0..piece.puzzle.items.size {
+    // Parallel arcs are all cut or all kept, so the first speaks for the rest.
+    if start.loop_lengths[piece.whole_items(item)[0]] is some(length) { cuts.push((item, length)) }
+  }
+
+  total_length = cuts.sum(((item, length)) => length * piece.cut_count(item))
   Best {
-    cuts: cuts.sorted_by(item => lengths[item]),
-    cost: cuts.sum(item => piece.puzzle.items[item].weight),
+    cuts: cuts.sorted_by(((_, length)) => length).map(((item, _)) => item),
+    cost: cuts.sum(((item, _)) => piece.puzzle.items[item].weight),
     found_at: 0,
     draft: none,
-    max_length: length + extra_length + 20 * piece.widths.sum(),
+    max_length: total_length + extra_length + 20 * piece.widths.sum(),
   }
 }
 

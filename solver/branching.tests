@@ -1,5 +1,6 @@
 import random
 import ./bundles { Bundled }
+import ./draft { Snapshot }
 import ./item_table
 import ./links { Links }
 import ./order_table
@@ -38,10 +39,10 @@ test "from the heaviest start and with pauses, branching finds what a table does
   bundled = Bundled(input)
   nodes = List.filled_by(input.node_count, node => Size(node))
   piece = Piece(bundled, Links(bundled.whole, _ => true), nodes)
-  var lengths = List.filled(bundled.whole.items.size, Size(0))
-  for item in piece.puzzle.removable_items() { lengths[piece.whole_items(item)[0]] = 1 }
+  var loop_lengths: List<Size?> = List.filled(bundled.whole.items.size, none)
+  for item in piece.puzzle.removable_items() { loop_lengths[piece.whole_items(item)[0]] = 1 }
 
-  var best = Best(piece, lengths), meter = Meter(Int.max_value())
+  var best = Best(piece, Snapshot { loop_lengths }), meter = Meter(Int.max_value())
   var branching = Branching(piece), steps = 100
   while not branching.explore(piece, steps, edit best, edit meter) { steps *= 2 }
 

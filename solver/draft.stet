@@ -8,6 +8,12 @@ import ./reasons { Reason, Reasons }
 // An item that isn't removed may still have a reason, which may serve if it's removed again.
 pub data Draft { lineup: Lineup, is_removed: List<Bool>, reasons: Reasons }
 
+// The cuts that a draft once had, for a search to start from.
+pub data Snapshot {
+  // For each item, the length of its loop, or none if it wasn't cut.
+  loop_lengths: List<Size?>,
+}
+
 // Nothing is marked as removed yet, so that's up to the caller.
 pub fn Draft.new(puzzle: Puzzle, order: [Size]) -> Draft {
   Draft {
@@ -55,9 +61,11 @@ pub fn Draft.shortest_first(self) -> List<Size> {
   @removed_items().sorted_by(item => @loop_length(item))
 }
 
-// For each item, the length of its loop if it's removed, and else 0.
-pub fn Draft.loop_lengths(self) -> List<Size> {
-  List.filled_by(@is_removed.size, item => if @is_removed[item] { @loop_length(item) } else { 0 })
+// The cuts as they are now, each of which has to be needed.
+pub fn Draft.snapshot(self) -> Snapshot {
+  var loop_lengths: List<Size?> = List.filled(@is_removed.size, none)
+  for cut in @removed_items() { loop_lengths[cut] = @loop_length(cut) }
+  Snapshot { loop_lengths }
 }
 
 pub fn Draft.cost(self, puzzle: Puzzle) -> Int {

@@ -3,57 +3,47 @@ import ./annealing { anneal }
 import ./best { Best }
 import ./branching { Branching }
 import ./bundles { Bundled }
-import ./draft { Draft }
+import ./draft { Draft, Snapshot }
 import ./item_table
 import ./links { Links }
 import ./meter { Effort, Meter, OutOfEffort }
 import ./order_table
 import ./piece { Piece }
-import ./puzzle { PackedLoop, Puzzle, Tangle }
-import ./tangles { list_tangles }
+import ./puzzle { Puzzle, Tangle }
 
-// Changes the draft in each tangle where a search finds strictly lighter cuts, and returns the
-// tangles as they then are. `first_lengths` is the draft's `loop_lengths` from before the packing.
+// Changes the draft in each tangle where a search finds strictly lighter cuts. Returns for each
+// whether its cuts are then known to be the lightest. `unpacked` has the cuts from before the
+// packing.
 pub fn search_tangles(
   bundled: Bundled,
   links: Links,
-  packing: [PackedLoop],
-  first_lengths: [Size],
+  tangles: [Tangle<Size>],
+  unpacked: Snapshot,
   effort: Effort,
   edit draft: Draft,
-) -> List<Tangle<Size>> {
-  before = list_tangles(bundled.input, links, bundled.removed_input_items(draft), packing)
-  if effort == 0 { return before }
-
-  lengths = draft.loop_lengths()
-  marks = before.map(tangle => {
+) -> List<Bool> {
+  packed = draft.snapshot()
+  tangles.map(tangle => {
     if tangle.is_lightest { return true }
 
-    // A limit of 0 would have left the first cuts as they were. Searching from those as well is
-    // what keeps any other packing limit from giving a heavier plan.
+    // A packing limit of 0 would only search from the unpacked cuts. Always doing that too is what
+    // keeps any other limit from giving a heavier plan.
     piece = Piece(bundled, links, tangle.nodes)
-    first = Best(piece, first_lengths)
-    starts: List<Best> = if first.cost > tangle.cost {
-      [Best(piece, lengths), first]
+    from_unpacked = Best(piece, unpacked)
+    starts: List<Best> = if tangle.cost < from_unpacked.cost {
+      [Best(piece, packed), from_unpacked]
     } else {
-      [first]
+      [from_unpacked]
     }
 
     (best, is_settled) = search(piece, starts, tangle.lower_bound, effort)
     if best.cost < tangle.cost and best.draft is some(found) { piece.copy_back(found, edit draft) }
     is_settled
   })
-
-  var tangles = list_tangles(bundled.input, links, bundled.removed_input_items(draft), packing)
-  for index, is_settled in marks {
-    if is_settled { tangles[index].is_lightest = true }
-  }
-
-  tangles
 }
 
-// Searches from each start with the whole effort. Returns the lightest cuts, and whether there are
-// known to be none lighter.
+// Searches from each start in turn, and each gets the whole effort unless an earlier one has
+// settled the tangle. Returns the lightest cuts, and whether there are known to be none lighter.
 fn search(piece: Piece, take starts: List<Best>, lower_bound: Int, effort: Effort) -> (Best, Bool) {
   var allowed = effort, is_settled = false
   for edit best in starts {
@@ -61,6 +51,8 @@ fn search(piece: Piece, take starts: List<Best>, lower_bound: Int, effort: Effor
     is_lightest = settle(piece, lower_bound, edit best, edit meter) catch OutOfEffort(_) { false }
     if is_lightest {
       is_settled = true
+
+      // A later start can now only tie, and a tie only wins below if it's found in fewer steps.
       allowed = meter.spent
     }
   }

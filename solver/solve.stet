@@ -14,6 +14,7 @@ import ./putting_back { find_all_loops }
 import ./puzzle { Loop, PackedLoop, Plan, Puzzle }
 import ./recut
 import ./search
+import ./tangles { list_tangles }
 import ./verify
 
 pub type Refusal =
@@ -99,11 +100,20 @@ pub fn propose(input: Puzzle, packing_limit: Size, effort: Effort) -> Plan<Size>
     try_again(bundled, links, [], edit draft)
   }
 
-  first_lengths = draft.loop_lengths()
+  unpacked = draft.snapshot()
   packing = pack_loops(bundled, links, draft.shortest_first(), packing_limit)
   if not packing.is_empty() { try_again(bundled, links, packing, edit draft) }
 
-  tangles = lightest.search_tangles(bundled, links, packing, first_lengths, effort, edit draft)
+  var tangles = list_tangles(input, links, bundled.removed_input_items(draft), packing)
+  if effort > 0 {
+    marks = lightest.search_tangles(bundled, links, tangles, unpacked, effort, edit draft)
+
+    // The search may have changed the cuts, so the tangles are listed again.
+    tangles = list_tangles(input, links, bundled.removed_input_items(draft), packing)
+    for index, is_settled in marks {
+      if is_settled { tangles[index].is_lightest = true }
+    }
+  }
 
   // The lineup is only right within each component, since the links leave out the other edges.
   var order = draft.lineup.nodes().sorted_by(node => -Int(links.components[node]))
