@@ -3,7 +3,6 @@ import ./agenda { Agenda }
 import ./draft { Draft }
 import ./lineup { Lineup }
 import ./links { Links, Link }
-import ./meter { Meter, OutOfEffort }
 import ./placing { Pull }
 import ./putting_back { put_back_needless }
 import ./puzzle { Puzzle }
@@ -17,22 +16,27 @@ type Candidate { is_free: Bool, balance: Int, node: Size }
 // `best` has each node's best entry in the heap.
 type Queue { heap: Heap<Candidate>, best: List<Candidate?> }
 
+type OutOfPatience {}
+
 // Chooses the edges to cut. The protected edges must have no loop.
 pub fn choose_cuts(puzzle: Puzzle, links: Links) -> Draft {
   var draft = Draft(puzzle, greedy_order(puzzle, links))
-  settle(puzzle, links, edit draft)
+  polish(puzzle, links, edit draft)
   draft
 }
 
 // Lightens a draft until no move helps and every cut is needed.
-pub fn settle(puzzle: Puzzle, links: Links, edit draft: Draft) {
+pub fn polish(puzzle: Puzzle, links: Links, edit draft: Draft) {
   // On a chain of rising weights, moves shift each cut one step at a time along the whole chain,
   // even if it's needless. So now and then they make way for putting cuts back. Most graphs never
   // wait that long, since each link is only looked at some tens of times.
   var patience = 100 * puzzle.arcs.size
   loop {
-    var meter = Meter(patience), is_interrupted = false
-    improve(puzzle, links, edit draft.lineup, count => meter.spend(count)) catch OutOfEffort(_) {
+    var links_seen = 0, is_interrupted = false
+    improve(puzzle, links, edit draft.lineup, count => {
+      links_seen += count
+      if links_seen > patience { fail OutOfPatience {} }
+    }) catch OutOfPatience(_) {
       is_interrupted = true
       patience *= 2
     }

@@ -1,4 +1,5 @@
-// Spends the caller's effort on each tangle whose cuts aren't known to be the lightest.
+// Spends the caller's effort on each tangle whose cuts aren't known to be the lightest. A tangle is
+// settled once they are.
 import ./annealing { anneal }
 import ./best { Best }
 import ./branching { Branching }

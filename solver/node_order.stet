@@ -6,7 +6,7 @@ import ./placing { Pull }
 import ./putting_back { put_back_needless }
 import ./puzzle { Puzzle }
 
-// A node's edges to and from the nodes that aren't settled yet.
+// A node's edges to and from the nodes that aren't placed yet.
 type Tally { ins: Int, outs: Int, has_self_loop: Bool }
 
 // In order of preference.
@@ -18,12 +18,12 @@ type Candidate { fate: Fate, score: F64, node: Size }
 pub fn choose_cuts(puzzle: Puzzle, links: Links) -> Draft {
   var draft = greedy_draft(puzzle, links)
   _ = put_back_needless(puzzle, links, edit draft)
-  settle(puzzle, links, edit draft)
+  polish(puzzle, links, edit draft)
   draft
 }
 
 // Lightens a draft until a round of moves gains nothing. Every cut is then needed.
-pub fn settle(puzzle: Puzzle, links: Links, edit draft: Draft) {
+pub fn polish(puzzle: Puzzle, links: Links, edit draft: Draft) {
   loop {
     before = draft.cost(puzzle)
     improve(puzzle, links, edit draft)
@@ -47,16 +47,16 @@ fn greedy_draft(puzzle: Puzzle, links: Links) -> Draft {
   for node, tally in tallies { offer(edit queue, puzzle, node, tally) }
 
   var front = List<Size>(), back = List<Size>(), removed = List<Size>()
-  var is_settled = List.filled(puzzle.node_count, false)
+  var is_placed = List.filled(puzzle.node_count, false)
   while queue.pop(is_better) is some(candidate) {
     node = candidate.node
-    if is_settled[node] { continue }
+    if is_placed[node] { continue }
     if tallies[node].candidate(puzzle, node) != candidate {
       offer(edit queue, puzzle, node, tallies[node])
       continue
     }
 
-    is_settled[node] = true
+    is_placed[node] = true
     match candidate.fate {
       :keep if tallies[node].outs == 0 => back.push(node)
       :keep => front.push(node)
@@ -67,7 +67,7 @@ fn greedy_draft(puzzle: Puzzle, links: Links) -> Draft {
     for link in links.incoming.of(node) { tallies[link.node].outs -= 1 }
     for link in links.outgoing.of(node) + links.incoming.of(node) {
       tally = tallies[link.node]
-      if tally.is_free() and not is_settled[link.node] {
+      if tally.is_free() and not is_placed[link.node] {
         offer(edit queue, puzzle, link.node, tally)
       }
     }

@@ -1,13 +1,14 @@
 // Puts back the cuts of a draft that aren't needed, and finds a reason for each of the rest.
 import ./draft { Draft }
 import ./links { Links }
-import ./meter { Meter, OutOfEffort }
 import ./puzzle { Loop, Puzzle }
 import ./search { Search, Start }
 import ./waypoints { Waypoints }
 
 // The most links to try for a shorter loop, once a waypoint has shown that a cut is needed.
 const brief_search = 500
+
+type NoShortLoop {}
 
 // Puts back each item that brings no loop with it, heaviest first. Putting one back breaks no
 // other's reason, so one pass is enough. Returns whether any was put back.
@@ -94,6 +95,7 @@ fn renew_reason(
   draft.is_removed[item] = true
 }
 
+// Returns none if a brief search doesn't find the loop.
 fn find_short_loop(
   puzzle: Puzzle,
   links: Links,
@@ -101,16 +103,17 @@ fn find_short_loop(
   edit search: Search,
   item: Size,
 ) -> Loop? {
-  var meter = Meter(brief_search)
+  var links_tried = 0
   outcome = search.find_loop(puzzle, links, Start.at(puzzle, item), link => {
-    meter.spend(1)
+    links_tried += 1
+    if links_tried > brief_search { fail NoShortLoop {} }
     not draft.is_removed[link.item(puzzle.mode)]
-  }) catch OutOfEffort(_) {
+  }) catch NoShortLoop(_) {
     return none
   }
 
-  :found(reason) = take outcome else panic("a waypoint has shown that there's a loop")
-  reason
+  :found(steps) = take outcome else panic("a waypoint has shown that there's a loop")
+  steps
 }
 
 // Whether an item's loop was kept, and nothing on it is removed.
@@ -142,7 +145,7 @@ fn make_room(
   })
 
   match take outcome {
-    :found(reason) => return reason
+    :found(steps) => return steps
     :dead_end(nodes) => draft.lineup.move_all_after(nodes, origin)
     :no_way_in(nodes) => draft.lineup.move_all_after(nodes, draft.lineup.before(earliest))
   }

@@ -132,8 +132,8 @@ fn try_again(bundled: Bundled, links: Links, packing: [PackedLoop], edit draft: 
 
   puzzle = bundled.whole
   match puzzle.mode {
-    :edges => edge_order.settle(puzzle, links, edit draft)
-    :nodes => node_order.settle(puzzle, links, edit draft)
+    :edges => edge_order.polish(puzzle, links, edit draft)
+    :nodes => node_order.polish(puzzle, links, edit draft)
   }
 }
 
