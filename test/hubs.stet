@@ -1,32 +1,17 @@
 // Runs graphs in which a few nodes have very many edges, and fails if one takes too long. Each
 // needs a second or two, but minutes if the work grows with the square of a node's edges.
 import cyclebreaker { Edge, Node, Plan, Refusal, cut_edges, cut_nodes, nodes_of }
-import tasks
+import tasks { Limits }
 import ../bench/shapes { bundles }
+import ./harness { check, check_finishes }
 
-type Problem = too_slow(Text) | not_exact(Text)
-
-Problem is Shown {
-  fn text(self) -> Text {
-    match self {
-      :too_slow(label) => "{label} was stopped for taking too long"
-      :not_exact(label) => "{label} has a cost or a bound that isn't the minimum"
-    }
-  }
-}
-
-// Returns the plan's cost and bound.
-fn in_time(label: Str, solve: fn() -> Plan<Int> fails Refusal) -> (Int, Int) {
-  tasks.isolated(limits: tasks.Limits { cpu: :total(30s) }, () => {
-    plan = solve()
-    (plan.cost, plan.lower_bound)
-  }) catch tasks.StopReport(_) {
-    fail Problem.too_slow(label)
-  }
-}
+const limits = Limits { cpu: :total(30s) }
 
 fn check_exact(label: Str, minimum: Int, solve: fn() -> Plan<Int> fails Refusal) {
-  if in_time(label, solve) != (minimum, minimum) { fail Problem.not_exact(label) }
+  check(label, limits, () => {
+    plan = solve()
+    plan.cost == minimum and plan.lower_bound == minimum
+  })
 }
 
 fn check_rivals() {
@@ -59,8 +44,8 @@ fn check_drawn(seed: u64) {
   edges = bundles(seed, 50_000)
   nodes =
     nodes_of(edges).map(node => Node { ..node, weight: if node.name < 4 { 50_000 } else { 1 } })
-  _ = in_time("graph {seed} by edge", () => cut_edges(edges))
-  _ = in_time("graph {seed} by node", () => cut_nodes(nodes, edges))
+  check_finishes("graph {seed} by edge", limits, () => cut_edges(edges))
+  check_finishes("graph {seed} by node", limits, () => cut_nodes(nodes, edges))
 }
 
 fn main() {

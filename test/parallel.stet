@@ -1,28 +1,11 @@
 // Runs graphs of few nodes and many parallel edges, which have to take under 10 seconds each.
-import cyclebreaker { Edge, Plan, Refusal, cut_edges, cut_nodes, nodes_of, thorough }
+import cyclebreaker { Edge, Plan, cut_edges, cut_nodes, nodes_of, thorough }
 import random
-import tasks
+import tasks { Limits }
 import ../bench/shapes { thick_ring, turned_round }
+import ./harness { check }
 
-type Problem = too_slow(Text) | wrong(Text)
-
-Problem is Shown {
-  fn text(self) -> Text {
-    match self {
-      :too_slow(label) => "{label} was stopped for taking too long"
-      :wrong(label) => "{label} has a plan that wasn't expected"
-    }
-  }
-}
-
-fn check(label: Str, is_right: fn() -> Bool fails Refusal) {
-  limits = tasks.Limits { cpu: :total(10s) }
-  has_passed = tasks.isolated(limits: limits, () => is_right()) catch tasks.StopReport(_) {
-    fail Problem.too_slow(label)
-  }
-
-  if not has_passed { fail Problem.wrong(label) }
-}
+const limits = Limits { cpu: :total(10s) }
 
 // The step of the ring whose 3,000 edges are the plan's cuts, if there is one.
 fn cut_step(plan: Plan<Int>) -> Int? {
@@ -31,12 +14,12 @@ fn cut_step(plan: Plan<Int>) -> Int? {
 }
 
 fn check_ring(label: Str, edges: [Edge<Int>]) {
-  check(label, () => {
+  check(label, limits, () => {
     plan = cut_edges(edges)
     cut_step(plan) is not none and plan.cost <= 1_496_256 and plan.lower_bound >= 1_100_000
   })
 
-  check("{label} with effort", () => {
+  check("{label} with effort", limits, () => {
     plan = cut_edges(edges, packing_limit: 0, effort: thorough)
     cut_step(plan) == 78 and plan.cost == 1_494_860 and plan.is_lightest
   })
@@ -55,8 +38,8 @@ fn check_drawn(seed: u64) {
     Edge<Int> { from, to, weight: 1 + rng.below(top) }
   })
 
-  check("graph {seed} by edge", () => cut_edges(edges).lower_bound > 0)
-  check("graph {seed} by node", () => cut_nodes(nodes_of(edges), edges).lower_bound > 0)
+  check("graph {seed} by edge", limits, () => cut_edges(edges).lower_bound > 0)
+  check("graph {seed} by node", limits, () => cut_nodes(nodes_of(edges), edges).lower_bound > 0)
 }
 
 fn main() {
