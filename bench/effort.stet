@@ -1,7 +1,7 @@
 // Measures what thorough effort buys, for the table in README.md.
 import cyclebreaker { Edge, Effort, Plan, Refusal, cut_edges, cut_nodes, nodes_of, thorough }
 import random
-import ./shapes { knot, tangle }
+import ./shapes { knot, random_edges }
 
 // Each pair of teams meets once, and either may win by 1 to 9.
 fn season(seed: Int, team_count: Size) -> List<Edge<Int>> {
@@ -48,8 +48,8 @@ fn main() {
     })
   }
 
-  run("100 nodes and 250 edges", tangle(100, 250, 100))
-  run("1,000 nodes and 4,000 edges", tangle(1_000, 4_000, 100))
+  run("100 nodes and 250 edges", random_edges(100, 250, 100))
+  run("1,000 nodes and 4,000 edges", random_edges(1_000, 4_000, 100))
   run("a knot of 10,000 nodes", knot(10_000))
-  run("50,000 nodes and 150,000 edges", tangle(50_000, 150_000, 100))
+  run("50,000 nodes and 150,000 edges", random_edges(50_000, 150_000, 100))
 }

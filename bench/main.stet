@@ -1,6 +1,6 @@
 // Times both modes on large graphs of several shapes.
 import cyclebreaker { Edge, Plan, cut_edges, cut_nodes, nodes_of }
-import ./shapes { layers, ring, tangle, two_way }
+import ./shapes { layers, random_edges, ring, two_way }
 
 fn time(label: Str, solve: fn() -> Plan<Int> fails cyclebreaker.Refusal) {
   start = Clock.monotonic()
@@ -20,13 +20,13 @@ fn run(shape: Str, edges: [Edge<Int>]) {
 }
 
 fn main() {
-  run("small tangle", tangle(1_000, 4_000, 1))
-  run("tangle", tangle(10_000, 50_000, 100))
-  run("ranking", tangle(500, 125_000, 100))
+  run("small random graph", random_edges(1_000, 4_000, 1))
+  run("random graph", random_edges(10_000, 50_000, 100))
+  run("ranking", random_edges(500, 125_000, 100))
   run("layers", layers(200_000, 1_000_000))
   run("ring", ring(1_000_000))
   run("chain", two_way(500_000, node => node - 1))
   run("star", two_way(500_000, _ => 0))
   run("wheel", ring(50_000) + two_way(50_000, _ => 0))
-  run("large tangle", tangle(100_000, 300_000, 100))
+  run("large random graph", random_edges(100_000, 300_000, 100))
 }

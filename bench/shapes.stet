@@ -3,7 +3,7 @@ import cyclebreaker { Edge, Node }
 import random
 
 // Any node may lead to any other, which is the slowest shape for its size.
-pub fn tangle(node_count: Size, edge_count: Size, max_weight: Size) -> List<Edge<Int>> {
+pub fn random_edges(node_count: Size, edge_count: Size, max_weight: Size) -> List<Edge<Int>> {
   var rng = random.new(1)
   List.filled_by(edge_count, _ => Edge<Int> {
     from: rng.below(node_count),
@@ -44,7 +44,7 @@ pub fn ring(node_count: Size) -> List<Edge<Int>> {
 
 // Each of 2 to 4 hubs leads to the next, and to some others. Each such link is about `width`
 // parallel edges, or as many paths through a node of their own, or one edge that weighs as much.
-pub fn bundles(seed: u64, width: Size) -> List<Edge<Int>> {
+pub fn hubs(seed: u64, width: Size) -> List<Edge<Int>> {
   var rng = random.new(seed), edges = List<Edge<Int>>()
   hub_count = 2 + rng.below(3)
   for link in 0..hub_count + rng.below(4) {

@@ -2,7 +2,7 @@
 // limits on time are about three times what's needed, to allow for a slow or busy machine.
 import cyclebreaker { Edge, Plan, cut_edges, cut_nodes, nodes_of, thorough }
 import tasks { Limits }
-import ../bench/shapes { knot, league, ring, tangle }
+import ../bench/shapes { knot, league, random_edges, ring }
 import ./harness { Problem, check, check_finishes }
 
 fn limits(cpu: Duration) -> Limits { Limits { cpu: :total(cpu), memory: 1_000_000_000 } }
@@ -52,7 +52,7 @@ fn check_many_tiny() {
 fn check_endless() {
   label = "the largest effort"
   check_finishes(label, Limits { cpu: :total(4s), memory: 20_000_000 }, () => {
-    cut_edges(tangle(60, 2_000, 100), effort: Int.max_value())
+    cut_edges(random_edges(60, 2_000, 100), effort: Int.max_value())
   }) catch Problem.stopped(_, :cpu) {
     return
   }
@@ -62,10 +62,10 @@ fn check_endless() {
 
 fn main() {
   check_knot_and_league()
-  check_large("150,000 random edges", tangle(90_000, 150_000, 100), 15s)
-  check_large("a long ring with chords", ring(149_000) + tangle(149_000, 1_000, 100_000), 15s)
+  check_large("150,000 random edges", random_edges(90_000, 150_000, 100), 15s)
+  check_large("a long ring with chords", ring(149_000) + random_edges(149_000, 1_000, 100_000), 15s)
   check("20 teams with a million matches", limits(15s), () => {
-    cut_edges(tangle(20, 1_000_000, 100), packing_limit: 0, effort: thorough).is_lightest
+    cut_edges(random_edges(20, 1_000_000, 100), packing_limit: 0, effort: thorough).is_lightest
   })
 
   check_many_tiny()

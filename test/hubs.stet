@@ -2,7 +2,7 @@
 // needs a second or two, but minutes if the work grows with the square of a node's edges.
 import cyclebreaker { Edge, Node, Plan, Refusal, cut_edges, cut_nodes, nodes_of }
 import tasks { Limits }
-import ../bench/shapes { bundles }
+import ../bench/shapes { hubs }
 import ./harness { check, check_finishes }
 
 const limits = Limits { cpu: :total(30s) }
@@ -41,7 +41,7 @@ fn check_star() {
 
 // The hubs are heavy, or else the node mode would just remove one.
 fn check_drawn(seed: u64) {
-  edges = bundles(seed, 50_000)
+  edges = hubs(seed, 50_000)
   nodes =
     nodes_of(edges).map(node => Node { ..node, weight: if node.name < 4 { 50_000 } else { 1 } })
   check_finishes("graph {seed} by edge", limits, () => cut_edges(edges))

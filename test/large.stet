@@ -1,7 +1,7 @@
 // Runs the graphs of README.md's table of large ones, and fails if a plan is heavier than it was or
 // a bound is lower. Each call also checks its own plan against the rules.
 import cyclebreaker { Edge, Plan, cut_edges, cut_nodes, nodes_of }
-import ../bench/shapes { layers, tangle }
+import ../bench/shapes { layers, random_edges }
 
 data Figures { cost: Int, bound: Int }
 
@@ -26,7 +26,7 @@ fn check(shape: Str, edges: [Edge<Int>], by_edge: Figures, by_node: Figures) {
 fn main() {
   check(
     "ranking",
-    tangle(500, 125_000, 100),
+    random_edges(500, 125_000, 100),
     Figures { cost: 2_766_162, bound: 2_188_027 },
     Figures { cost: 482, bound: 355 },
   )
@@ -37,14 +37,14 @@ fn main() {
     Figures { cost: 5_454, bound: 4_982 },
   )
   check(
-    "tangle",
-    tangle(10_000, 50_000, 100),
+    "random graph",
+    random_edges(10_000, 50_000, 100),
     Figures { cost: 315_455, bound: 142_234 },
     Figures { cost: 2_950, bound: 860 },
   )
   check(
-    "large tangle",
-    tangle(100_000, 300_000, 100),
+    "large random graph",
+    random_edges(100_000, 300_000, 100),
     Figures { cost: 829_664, bound: 294_026 },
     Figures { cost: 14_406, bound: 3_108 },
   )

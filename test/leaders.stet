@@ -2,7 +2,7 @@
 // quick to solve, so that noise in the search's time can't be mistaken for the leaders'.
 import cyclebreaker { Edge, Plan, Refusal, cut_edges, cut_nodes, nodes_of }
 import random
-import ../bench/shapes { layers, ring, tangle, two_way }
+import ../bench/shapes { layers, random_edges, ring, two_way }
 
 type Problem = too_slow(Text, Duration) | changed(Text)
 
@@ -53,7 +53,7 @@ fn check(shape: Str, numbered: [Edge<Int>]) {
 
 fn main() {
   check("layers", layers(150_000, 300_000))
-  check("scattered edges", tangle(1_000_000, 300_000, 100))
+  check("scattered edges", random_edges(1_000_000, 300_000, 100))
   check("a ring", ring(300_000))
   check("a star", two_way(150_001, _ => 0))
 }

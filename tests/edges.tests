@@ -136,11 +136,11 @@ test "any small graph's plan keeps the rules" (sketches: List<Sketch>) {
 }
 
 test "a plan for 6 to 10 nodes keeps the rules" (seed: u64, spread: Spread) {
-  check_against_model(graphs.protected_tangle(seed, spread).edges)
+  check_against_model(graphs.protected_graph(seed, spread).edges)
 }
 
 test "a plan for many parallel edges keeps the rules" (seed: u64, spread: Spread) {
-  check_against_model(graphs.thickened(seed, graphs.protected_tangle(seed, spread), spread).edges)
+  check_against_model(graphs.thickened(seed, graphs.protected_graph(seed, spread), spread).edges)
 }
 
 test "weights of any size keep the rules, or are too heavy" (

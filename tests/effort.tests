@@ -77,7 +77,7 @@ test "three nodes with long protected paths between them are settled as they wer
 
 test "thorough effort settles 20 nodes, however dense" (spread: Spread, seed: u64, mode: Mode) {
   var rng = random.new(seed)
-  graph = graphs.tangle(edit rng, 20, 30 + rng.below(500), spread)
+  graph = graphs.random_graph(edit rng, 20, 30 + rng.below(500), spread)
   expect mode.plan(graph, packing_limit: 0, effort: thorough).is_lightest
 }
 
@@ -98,7 +98,7 @@ fn split_nodes(graph: Graph) -> List<Edge<Int>> {
 
 test "thorough effort settles 16 items among protected paths" (spread: Spread, seed: u64) {
   var rng = random.new(seed)
-  core = graphs.tangle(edit rng, 16, 30 + rng.below(70), spread)
+  core = graphs.random_graph(edit rng, 16, 30 + rng.below(70), spread)
   var graph = Graph { nodes: core.nodes, edges: [] }
   for link in core.edges { add_path(edit graph, link.from, link.to, rng.below(5)) }
 
@@ -127,14 +127,9 @@ test "a tangle that's too large for the promise may still be settled" (
   mode: Mode,
 ) {
   var rng = random.new(seed)
-  graph = graphs.tangle(edit rng, 10, 25, spread)
-  least = match mode {
-    :edges => model.least_backward_weight(10, graph.edges)
-    :nodes => model.least_node_cost(graph.nodes, graph.edges)
-  }
-
+  graph = graphs.random_graph(edit rng, 10, 25, spread)
   plan = mode.plan(halved(graph), packing_limit: 0, effort: thorough)
-  expect plan.is_lightest and least == plan.cost
+  expect plan.is_lightest and model.minimum(mode, graph) == plan.cost
 }
 
 test "a long ring is settled without a packing" {
@@ -152,7 +147,7 @@ test "a hard tangle gets lighter, and leaves the next its whole effort" {
 
 test "a tangle that's far too large to settle gets lighter in both modes" {
   var rng = random.new(7)
-  graph = graphs.tangle(edit rng, 1_000, 4_000, each(Spread.all))
+  graph = graphs.random_graph(edit rng, 1_000, 4_000, each(Spread.all))
   mode = each(Mode.all)
   expect mode.plan(graph, effort: thorough / 20).cost < mode.plan(graph).cost
 }

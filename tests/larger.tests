@@ -1,40 +1,21 @@
 // Graphs that are too large for the model. Each call checks its own plan, and panics if it's wrong.
 import cyclebreaker { Edge, Node, cut_edges, cut_nodes, nodes_of }
 import random
+import ./graphs { Graph, Mode, light_edges, light_nodes }
 import ./model
-
-// Protected edges only lead to higher numbers, so they have no loop.
-fn tangle(
-  edit rng: random.Rng,
-  node_count: Size,
-  edge_count: Size,
-  protected_in_100: Int,
-) -> List<Edge<Int>> {
-  List.filled_by(edge_count, _ => {
-    from = rng.below(node_count)
-    to = rng.below(node_count)
-    is_protected = from < to and rng.below(100) < protected_in_100
-    Edge<Int> { from, to, weight: rng.below(10), is_protected }
-  })
-}
-
-fn weighted_nodes(edit rng: random.Rng, count: Size) -> List<Node<Int>> {
-  List.filled_by(count, name => Node<Int> { name, weight: rng.below(10) })
-}
 
 test "both modes find a plan for graphs from sparse to dense" {
   var rng = random.new(u64(each(0..10)))
   edge_count = each(70, 150, 600)
-  edges = tangle(edit rng, 60, edge_count, each(0, 50))
+  edges = light_edges(edit rng, 60, edge_count, each(0, 50))
   plan = cut_edges(edges)
   left = model.without_edges(edges, plan.cuts.map(cut => cut.index))
   expect left.all(edge => model.points_forward(edge, plan.order))
 
   // Every loop has an odd node, and none of those is protected.
-  nodes =
-    weighted_nodes(edit rng, 60).map(node => Node { ..node, is_protected: node.name % 4 == 0 })
+  nodes = light_nodes(edit rng, 60).map(node => Node { ..node, is_protected: node.name % 4 == 0 })
   loose =
-    tangle(edit rng, 60, edge_count, 0).filter(edge => edge.from < edge.to or edge.to % 2 == 1)
+    light_edges(edit rng, 60, edge_count, 0).filter(edge => edge.from < edge.to or edge.to % 2 == 1)
   node_plan = cut_nodes(nodes, loose)
   node_left = model.without_nodes(loose, node_plan.cuts.map(cut => cut.index))
   expect node_left.all(edge => model.points_forward(edge, node_plan.order))
@@ -70,21 +51,16 @@ test "a long chain of ever heavier nodes is solved exactly" {
 // The rules alone would let the cuts be heavy and the bound be 0.
 test "with weights under 10 on tiny graphs, costs and bounds add up to within 3% of the minimums" {
   var rng = random.new(7)
-  mode = each("edges", "nodes")
+  mode = each(Mode.all)
+  (node_count, edge_count) = if mode is :edges { (4, 10) } else { (8, 20) }
   var cost = 0, least = 0, bound = 0
   for _ in 0..60 {
-    nodes = weighted_nodes(edit rng, 8)
-    edges = if mode == "edges" { tangle(edit rng, 4, 10, 0) } else { tangle(edit rng, 8, 20, 0) }
-    plan = if mode == "edges" { cut_edges(edges) } else { cut_nodes(nodes, edges) }
-    best = if mode == "edges" {
-      model.least_edge_cost(edges)
-    } else {
-      model.least_node_cost(nodes, edges)
-    }
-
+    nodes = light_nodes(edit rng, 8)
+    graph = Graph { nodes, edges: light_edges(edit rng, node_count, edge_count, 0) }
+    plan = mode.plan(graph)
     cost += plan.cost
     bound += plan.lower_bound
-    least += best else panic("nothing is protected")
+    least += model.minimum(mode, graph) else panic("nothing is protected")
   }
 
   expect cost * 100 <= least * 103 and bound * 100 >= least * 97

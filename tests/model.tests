@@ -1,5 +1,6 @@
 // Slow, obvious versions of the spec's words, which share no code with the package.
 import cyclebreaker { Edge, Loop, Node, Plan, Weight }
+import ./graphs { Graph, Mode }
 
 // With so few nodes, generated graphs are full of loops, self-loops and parallel edges.
 pub type Name = Int where 0 <= it < 5
@@ -144,6 +145,14 @@ pub fn least_node_cost(nodes: [Node<Int>], edges: [Edge<Int>]) -> Int? {
     .filter(removed => not has_loop(without_nodes(edges, removed)))
     .map(removed => removed.sum(index => nodes[index].weight))
     .min()
+}
+
+// The true minimum in either mode. It's none if no set of cuts will do.
+pub fn minimum(mode: Mode, graph: Graph) -> Int? {
+  match mode {
+    :edges => least_backward_weight(graph.nodes.size, graph.edges)
+    :nodes => least_node_cost(graph.nodes, graph.edges)
+  }
 }
 
 // Whether one or more edges lead from one node to the other.

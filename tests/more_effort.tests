@@ -4,25 +4,6 @@ import random
 import ./graphs { Graph, Mode, Spread }
 import ./model
 
-// Two tangles, from small enough for a table to too hard for these efforts. Some edges are
-// parallel, and some are protected.
-fn two_tangles(edit rng: random.Rng, spread: Spread) -> Graph {
-  var graph = Graph { nodes: [], edges: [] }
-  for _ in 0..2 {
-    first = graph.nodes.size
-    node_count = 5 + rng.below(50)
-    part = graphs.tangle(edit rng, node_count, node_count * (2 + rng.below(4)), spread)
-    for node in part.nodes { graph.nodes.push(Node { ..node, name: first + node.name }) }
-    for edge in part.edges {
-      is_protected = edge.from == 0 and rng.below(2) == 0
-      graph.edges.push(Edge { ..edge, from: first + edge.from, to: first + edge.to, is_protected })
-    }
-  }
-
-  rng.shuffle(edit graph.edges)
-  graph
-}
-
 fn cuts_of(plan: Plan<Int>, tangle: Tangle<Int>) -> List<Cut> {
   tangle.cut_positions.map(position => plan.cuts[position])
 }
@@ -47,7 +28,7 @@ test "more effort changes a tangle only for lighter cuts or a mark" (
   limit: u8?,
 ) {
   var rng = random.new(seed)
-  graph = two_tangles(edit rng, spread)
+  graph = graphs.two_parts(edit rng, spread)
   packing_limit: Size = limit else default_packing_limit
   var less = mode.plan(graph, packing_limit) catch :pinned_loop(_) { return }
   var effort: Effort = 1
@@ -65,7 +46,7 @@ test "at any effort, the plan repeats, and no packing limit gives a heavier one 
   mode: Mode,
 ) {
   var rng = random.new(seed)
-  graph = two_tangles(edit rng, spread)
+  graph = graphs.two_parts(edit rng, spread)
   effort = rng.below(3_000_000)
   plan = mode.plan(graph, effort: effort) catch :pinned_loop(_) { return }
   expect plan == mode.plan(graph, effort: effort)
@@ -74,7 +55,7 @@ test "at any effort, the plan repeats, and no packing limit gives a heavier one 
 
 test "at any effort, the weights that are ignored change nothing" (seed: u64, mode: Mode) {
   var rng = random.new(seed)
-  var graph = two_tangles(edit rng, :even)
+  var graph = graphs.two_parts(edit rng, :even)
   graph.nodes[0].is_protected = true
   effort = rng.below(3_000_000)
   plan = mode.plan(graph, effort: effort) catch :pinned_loop(_) { return }
@@ -93,7 +74,7 @@ test "weights that add up to the largest Int can be searched" (
   mode: Mode,
 ) {
   var rng = random.new(seed)
-  var graph = graphs.tangle(edit rng, 30, 100, spread)
+  var graph = graphs.random_graph(edit rng, 30, 100, spread)
   for at, weight in model.stretched(graph.nodes.map(node => node.weight)) {
     graph.nodes[at].weight = weight
   }
@@ -110,7 +91,7 @@ test "at any effort, no move of one node would lighten the edges that are cut" (
   spread: Spread,
 ) {
   var rng = random.new(seed)
-  graph = graphs.tangle(edit rng, 24, 100, spread)
+  graph = graphs.random_graph(edit rng, 24, 100, spread)
   plan = Mode.edges.plan(graph, effort: rng.below(2_000_000))
   expect not model.has_lighter_move(graph.edges, plan)
   expect plan.cuts.all(cut => model.is_loop(graph.edges, cut.restores))

@@ -145,12 +145,12 @@ test "any small graph's plan keeps the rules" (sketches: List<Sketch>, weights: 
 }
 
 test "a plan for 6 to 10 nodes keeps the rules" (seed: u64, spread: Spread) {
-  graph = graphs.protected_tangle(seed, spread)
+  graph = graphs.protected_graph(seed, spread)
   check_against_model(graph.nodes, graph.edges)
 }
 
 test "a plan for many parallel edges keeps the rules" (seed: u64, spread: Spread) {
-  graph = graphs.thickened(seed, graphs.protected_tangle(seed, spread), spread)
+  graph = graphs.thickened(seed, graphs.protected_graph(seed, spread), spread)
   check_against_model(graph.nodes, graph.edges)
 }
 

@@ -83,7 +83,7 @@ test "no limit is heavier than 0 on 1,000 graphs of 400 edges with weights from 
   effort = each(0, 1_000_000)
   var rng = random.new(7)
   for _ in 0..1_000 {
-    var graph = graphs.tangle(edit rng, 100, 400, :equal)
+    var graph = graphs.random_graph(edit rng, 100, 400, :equal)
     for edit each_node in graph.nodes { each_node.weight = rng.below(10) }
     for edit each_edge in graph.edges { each_edge.weight = rng.below(10) }
     check_no_heavier(mode, graph, effort, [80, default_packing_limit])
@@ -93,7 +93,7 @@ test "no limit is heavier than 0 on 1,000 graphs of 400 edges with weights from 
 // From half the weights to one in twenty are 0, and the rest have from many ties to none.
 fn drawn_graph(edit rng: random.Rng) -> Graph {
   node_count = 20 + rng.below(80)
-  var graph = graphs.tangle(edit rng, node_count, node_count * (2 + rng.below(4)), :equal)
+  var graph = graphs.random_graph(edit rng, node_count, node_count * (2 + rng.below(4)), :equal)
   (zero_odds, top) = (2 + rng.below(19), 1 << rng.below(20))
   for edit each_node in graph.nodes {
     each_node.weight = if rng.below(zero_odds) == 0 { 0 } else { 1 + rng.below(top) }

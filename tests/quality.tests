@@ -6,15 +6,6 @@ import random
 import ./graphs { Graph, Mode, Spread }
 import ./model
 
-fn minimum_of(mode: Mode, graph: Graph) -> Int {
-  least = match mode {
-    :edges => model.least_backward_weight(graph.nodes.size, graph.edges)
-    :nodes => model.least_node_cost(graph.nodes, graph.edges)
-  }
-
-  least else panic("nothing is protected")
-}
-
 // Totals over 1,000 graphs. `lightest` counts the plans that cost the minimum, and `worst` is the
 // highest cost of one plan, in percent of its minimum.
 table Small | mode: Mode | spread: Spread | minimum: Int | cost: Int | bound: Int | lightest: Int
@@ -31,9 +22,9 @@ test "on 6 to 10 nodes, plans and bounds are as near the true minimum as they we
   recorded = each(Small.all)
   var rng = random.new(7), minimum = 0, cost = 0, bound = 0, lightest = 0
   for _ in 0..1_000 {
-    graph = graphs.small_tangle(edit rng, recorded.spread)
+    graph = graphs.small_graph(edit rng, recorded.spread)
     plan = recorded.mode.plan(graph)
-    least = minimum_of(recorded.mode, graph)
+    least = model.minimum(recorded.mode, graph) else panic("nothing is protected")
     expect plan.cost * 100 <= least * recorded.worst
 
     minimum += least
@@ -61,7 +52,7 @@ test "on 4,000 edges, plans are no heavier than they were, and bounds no lower" 
   mode = each(Mode.all)
   (cost, bound) = if mode is :edges { recorded.edges } else { recorded.nodes }
   var rng = random.new(7)
-  plan = mode.plan(graphs.tangle(edit rng, recorded.node_count, 4_000, recorded.spread))
+  plan = mode.plan(graphs.random_graph(edit rng, recorded.node_count, 4_000, recorded.spread))
   expect plan.cost <= cost and plan.lower_bound >= bound
 }
 
@@ -101,7 +92,8 @@ test "however much the weights differ, the cost is within a loop's length of the
 ) {
   var rng = random.new(seed)
   node_count = 4 + rng.below(40)
-  var graph = graphs.tangle(edit rng, node_count, node_count + rng.below(2 * node_count), :equal)
+  var graph =
+    graphs.random_graph(edit rng, node_count, node_count + rng.below(2 * node_count), :equal)
   for edit node in graph.nodes { node.weight = graphs.wild_weight(edit rng) }
   for edit edge in graph.edges { edge.weight = graphs.wild_weight(edit rng) }
   for mode in Mode.all { expect model.is_near_its_bound(mode.plan(graph)) }
@@ -139,7 +131,7 @@ test "a packing that stops early still gives a plan, no heavier than with none" 
   limit: u8,
 ) {
   var rng = random.new(seed)
-  graph = graphs.tangle(edit rng, 20, 60, spread)
+  graph = graphs.random_graph(edit rng, 20, 60, spread)
   expect cut_edges(graph.edges, limit).cost <= cut_edges(graph.edges, 0).cost
   expect cut_nodes(graph.nodes, graph.edges, limit).cost
     <= cut_nodes(graph.nodes, graph.edges, 0).cost

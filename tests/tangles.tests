@@ -48,16 +48,13 @@ test "tangles go by their own first edges, and their nodes by first mention or b
 
 // The least that it costs to break the loops among these nodes.
 fn minimum_within(mode: Mode, graph: Graph, group: [Int]) -> Int? {
-  edges = model.edges_within(graph.edges, group)
-  if mode is :edges { return model.least_backward_weight(graph.nodes.size, edges) }
-
   // A protected edge keeps its ends even if it leaves the tangle.
   var nodes = copy graph.nodes
   for edit each_node in nodes {
     each_node.is_protected = model.must_stay(each_node, graph.edges)
   }
 
-  model.least_node_cost(nodes, edges)
+  model.minimum(mode, Graph { nodes, edges: model.edges_within(graph.edges, group) })
 }
 
 fn check_tangles(mode: Mode, graph: Graph, plan: Plan<Int>) {
@@ -98,7 +95,7 @@ test "tangles match the model, and effort decides their marks" (
 }
 
 test "so they do with many parallel edges" (seed: u64, spread: Spread, mode: Mode, limit: u8?) {
-  var graph = graphs.protected_tangle(seed, spread)
+  var graph = graphs.protected_graph(seed, spread)
   graph.edges.truncate(12)  // The model of tangles takes cubic time.
   check_drawn(mode, graphs.thickened(seed, graph, spread), limit)
 }
