@@ -55,13 +55,6 @@ test "loops that share nothing each add to the bound" {
   expect plan.packing.map(packed => (packed.edges, packed.amount)) == [([0, 1], 3), ([3, 2], 4)]
 }
 
-test "the packing stops at its limit, which weakens the bound" {
-  edges = [edge("a", "b", 3), edge("b", "a", 7), edge("b", "c", 9), edge("c", "b", 4)]
-  (packing_limit, bound) = each((0, 0), (3, 3), (4, 7))
-  plan = cut_edges(edges, packing_limit)
-  expect plan.lower_bound == bound and plan.cuts == cut_edges(edges).cuts
-}
-
 test "any number of loops may share a protected edge" {
   plan = cut_edges([protected("a", "b"), edge("b", "a", 3), edge("b", "a", 4)])
   expect plan.cost == 7 and plan.lower_bound == 7

@@ -1,11 +1,42 @@
-// No packing limit may give a heavier plan than a limit of 0 at the same effort.
+// What a packing limit changes. Above all, none may give a heavier plan than a limit of 0 at the
+// same effort.
 import cyclebreaker { Edge, Effort, cut_edges, cut_nodes, default_packing_limit, thorough }
 import random
 import ../bench/shapes { chains }
-import ./graphs { Graph, Mode }
+import ./graphs { Graph, Mode, Spread }
 import ./helpers { edge, node }
 
 fn link(ends: Str, weight: Size = 1) -> Edge<Text> { edge(ends[..1], ends[1..], weight) }
+
+test "the packing stops at its limit, which weakens the bound" {
+  edges = [edge("a", "b", 3), edge("b", "a", 7), edge("b", "c", 9), edge("c", "b", 4)]
+  (packing_limit, bound) = each((0, 0), (3, 3), (4, 7))
+  plan = cut_edges(edges, packing_limit)
+  expect plan.lower_bound == bound and plan.cuts == cut_edges(edges).cuts
+}
+
+// Each tangle's cost, bound and mark.
+fn two_tangles_at(limit: Size, effort: Effort) -> List<(Int, Int, Bool)> {
+  edges = [
+    link("ab", 300),
+    link("ad", 2),
+    link("de", 2),
+    link("ea", 100),
+    link("ce", 200),
+    link("bc"),
+    link("xy", 5),
+    link("yx", 7),
+  ]
+
+  cut_edges(edges, limit, effort).tangles
+    .map(tangle => (tangle.cost, tangle.lower_bound, tangle.is_lightest))
+}
+
+test "a tangle that uses up the limit can leave another heavier, until there's effort" {
+  expect two_tangles_at(each(9, default_packing_limit), 0) == [(3, 3, true), (5, 5, true)]
+  expect two_tangles_at(2, 0) == [(100, 0, false), (5, 5, true)]
+  expect two_tangles_at(2, thorough) == [(3, 0, true), (5, 5, true)]
+}
 
 test "a node that weighs 0 doesn't let the packing make the plan heavier" {
   nodes = [
@@ -42,29 +73,6 @@ test "nor does an edge that weighs 0" {
 
   expect cut_edges(edges, packing_limit: 0).cost == 7
   expect cut_edges(edges).cost == 7
-}
-
-// Each tangle's cost, bound and mark.
-fn two_tangles_at(limit: Size, effort: Effort) -> List<(Int, Int, Bool)> {
-  edges = [
-    link("ab", 300),
-    link("ad", 2),
-    link("de", 2),
-    link("ea", 100),
-    link("ce", 200),
-    link("bc"),
-    link("xy", 5),
-    link("yx", 7),
-  ]
-
-  cut_edges(edges, limit, effort).tangles
-    .map(tangle => (tangle.cost, tangle.lower_bound, tangle.is_lightest))
-}
-
-test "a tangle that uses up the limit can leave another heavier, until there's effort" {
-  expect two_tangles_at(each(9, default_packing_limit), 0) == [(3, 3, true), (5, 5, true)]
-  expect two_tangles_at(2, 0) == [(100, 0, false), (5, 5, true)]
-  expect two_tangles_at(2, thorough) == [(3, 0, true), (5, 5, true)]
 }
 
 // Each tangle is held to the rule, so that a gain in one can't hide a loss in another.
@@ -130,4 +138,18 @@ test "nor on chains, whose loops may be too long for the search to keep" (seed: 
   (nodes, edges) = chains(seed, 60 + rng.below(100))
   graph = Graph { nodes, edges }
   check_no_heavier(mode, graph, rng.below(2) * 1_000_000, [rng.below(3_000), default_packing_limit])
+}
+
+test "nor where a small limit stops it early" (seed: u64, spread: Spread, limit: u8) {
+  var rng = random.new(seed)
+  graph = graphs.random_graph(edit rng, 20, 60, spread)
+  for mode in Mode.all {
+    expect mode.plan(graph, limit).cost <= mode.plan(graph, 0).cost
+  }
+}
+
+test "nor where the effort runs out in one of two parts" (seed: u64, spread: Spread, mode: Mode) {
+  var rng = random.new(seed)
+  graph = graphs.two_parts(edit rng, spread)
+  check_no_heavier(mode, graph, rng.below(3_000_000), [default_packing_limit])
 }

@@ -1,7 +1,7 @@
 // The rules alone would let the cuts be heavy and the bound be 0. These tests hold both to what was
 // measured, with no slack, since the same input always gives the same plan. README.md quotes these
 // figures, so when the search improves, record the new ones in both places.
-import cyclebreaker { Edge, Node, Weight, cut_edges, cut_nodes }
+import cyclebreaker { Edge, Node, Weight, cut_edges, cut_nodes, nodes_of }
 import random
 import ./graphs { Graph, Mode, Spread }
 import ./model
@@ -35,6 +35,23 @@ test "on 6 to 10 nodes, plans and bounds are as near the true minimum as they we
 
   expect minimum == recorded.minimum  // Or else these aren't the graphs that were measured.
   expect cost <= recorded.cost and bound >= recorded.bound and lightest >= recorded.lightest
+}
+
+test "with weights under 10 on tiny graphs, costs and bounds add up to within 3% of the minimums" {
+  var rng = random.new(7)
+  mode = each(Mode.all)
+  (node_count, edge_count) = if mode is :edges { (4, 10) } else { (8, 20) }
+  var cost = 0, least = 0, bound = 0
+  for _ in 0..60 {
+    nodes = graphs.light_nodes(edit rng, 8)
+    graph = Graph { nodes, edges: graphs.light_edges(edit rng, node_count, edge_count, 0) }
+    plan = mode.plan(graph)
+    cost += plan.cost
+    bound += plan.lower_bound
+    least += model.minimum(mode, graph) else panic("nothing is protected")
+  }
+
+  expect cost * 100 <= least * 103 and bound * 100 >= least * 97
 }
 
 // One graph of 4,000 edges for each row, and its cost and bound in each mode.
@@ -87,6 +104,33 @@ test "two loops each lose a light edge, rather than the heavy one that they shar
   expect plan.cost == 3 and plan.lower_bound == 3
 }
 
+test "a long ring loses only its lightest edge, or one node" {
+  edges = List.filled_by(20_000, node => Edge<Int> {
+    from: node,
+    to: (node + 1) % 20_000,
+    weight: 1 + (node - 777).abs(),
+  })
+
+  plan = cut_edges(edges)
+  expect plan.cuts.map(cut => (cut.index, cut.restores.size)) == [(777, 20_000)]
+  expect plan.lower_bound == 1 and cut_nodes(nodes_of(edges), edges).cost == 1
+}
+
+// Here each move only opens up the next, so going over all the nodes each time takes quadratic
+// time.
+test "a long chain of ever heavier nodes is solved exactly" {
+  nodes = List.filled_by(20_000, name => Node<Int> { name, weight: 1_000_000 + name })
+  edges = nodes[1..].flat_map(node => {
+    [
+      Edge<Int> { from: node.name, to: node.name - 1 },
+      Edge<Int> { from: node.name - 1, to: node.name },
+    ]
+  })
+
+  plan = cut_nodes(nodes, edges)
+  expect plan.cuts.size == 10_000 and plan.cost == plan.lower_bound
+}
+
 test "however much the weights differ, the cost is within a loop's length of the bound" (
   seed: u64,
 ) {
@@ -123,16 +167,4 @@ test "loops that share nothing removable each lose their lightest part" (seed: u
 
   rng.shuffle(edit graph.edges)
   expect Mode.edges.plan(graph).cost == by_edge and Mode.nodes.plan(graph).cost == by_node
-}
-
-test "a packing that stops early still gives a plan, no heavier than with none" (
-  seed: u64,
-  spread: Spread,
-  limit: u8,
-) {
-  var rng = random.new(seed)
-  graph = graphs.random_graph(edit rng, 20, 60, spread)
-  expect cut_edges(graph.edges, limit).cost <= cut_edges(graph.edges, 0).cost
-  expect cut_nodes(graph.nodes, graph.edges, limit).cost
-    <= cut_nodes(graph.nodes, graph.edges, 0).cost
 }

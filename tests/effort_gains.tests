@@ -1,19 +1,10 @@
+// What effort gains: the lighter cuts that it finds, and the tangles that it settles.
 import cyclebreaker { Edge, Node, Plan, cut_edges, cut_nodes, thorough }
 import random
 import ../bench/shapes { knot, league }
 import ./graphs { Graph, Mode, Spread }
-import ./helpers { edge, figures, node, protected, seven_edges }
+import ./helpers { edge, figures, node, seven_edges }
 import ./model
-
-test "at any effort, a graph without loops is marked and a protected loop is refused" {
-  effort = each(0, 1, thorough, Int.max_value())
-  plan = cut_edges([edge("a", "b"), edge("b", "c")], effort: effort)
-  expect plan.tangles == [] and plan.is_lightest
-  expect cut_edges(
-    [protected("a", "b"), protected("b", "a")],
-    effort: effort,
-  ) fails :protected_loop([0, 1])
-}
 
 test "thorough effort finds lighter edges to cut" {
   edges = seven_edges()

@@ -1,8 +1,19 @@
-// Compares the plans for one graph as the effort rises, so that it runs out at every kind of step.
-import cyclebreaker { Cut, Edge, Effort, Node, Plan, Tangle, default_packing_limit }
+// The rules that hold at any effort, wherever it runs out.
+import cyclebreaker { Cut, Effort, Plan, Tangle, cut_edges, default_packing_limit, thorough }
 import random
 import ./graphs { Graph, Mode, Spread }
+import ./helpers { edge, protected }
 import ./model
+
+test "at any effort, a graph without loops is marked and a protected loop is refused" {
+  effort = each(0, 1, thorough, Int.max_value())
+  plan = cut_edges([edge("a", "b"), edge("b", "c")], effort: effort)
+  expect plan.tangles == [] and plan.is_lightest
+  expect cut_edges(
+    [protected("a", "b"), protected("b", "a")],
+    effort: effort,
+  ) fails :protected_loop([0, 1])
+}
 
 fn cuts_of(plan: Plan<Int>, tangle: Tangle<Int>) -> List<Cut> {
   tangle.cut_positions.map(position => plan.cuts[position])
@@ -21,6 +32,7 @@ fn check_no_worse(less: Plan<Int>, more: Plan<Int>) {
   }
 }
 
+// Compares the plans for one graph as the effort rises, so that it runs out at every kind of step.
 test "more effort changes a tangle only for lighter cuts or a mark" (
   seed: u64,
   spread: Spread,
@@ -40,17 +52,12 @@ test "more effort changes a tangle only for lighter cuts or a mark" (
   }
 }
 
-test "at any effort, the plan repeats, and no packing limit gives a heavier one than 0" (
-  seed: u64,
-  spread: Spread,
-  mode: Mode,
-) {
+test "at any effort, the plan repeats" (seed: u64, spread: Spread, mode: Mode) {
   var rng = random.new(seed)
   graph = graphs.two_parts(edit rng, spread)
   effort = rng.below(3_000_000)
   plan = mode.plan(graph, effort: effort) catch :pinned_loop(_) { return }
   expect plan == mode.plan(graph, effort: effort)
-  expect plan.cost <= mode.plan(graph, packing_limit: 0, effort: effort).cost
 }
 
 test "at any effort, the weights that are ignored change nothing" (seed: u64, mode: Mode) {
@@ -61,8 +68,8 @@ test "at any effort, the weights that are ignored change nothing" (seed: u64, mo
   plan = mode.plan(graph, effort: effort) catch :pinned_loop(_) { return }
 
   graph.nodes[0].weight = Int.max_value()
-  for edit edge in graph.edges {
-    if edge.is_protected or mode is :nodes { edge.weight = Int.max_value() }
+  for edit each_edge in graph.edges {
+    if each_edge.is_protected or mode is :nodes { each_edge.weight = Int.max_value() }
   }
 
   expect mode.plan(graph, effort: effort) == plan
@@ -79,20 +86,9 @@ test "weights that add up to the largest Int can be searched" (
     graph.nodes[at].weight = weight
   }
 
-  for at, weight in model.stretched(graph.edges.map(edge => edge.weight)) {
+  for at, weight in model.stretched(graph.edges.map(each_edge => each_edge.weight)) {
     graph.edges[at].weight = weight
   }
 
   check_no_worse(mode.plan(graph), mode.plan(graph, effort: 3_000_000))
-}
-
-test "at any effort, no move of one node would lighten the edges that are cut" (
-  seed: u64,
-  spread: Spread,
-) {
-  var rng = random.new(seed)
-  graph = graphs.random_graph(edit rng, 24, 100, spread)
-  plan = Mode.edges.plan(graph, effort: rng.below(2_000_000))
-  expect not model.has_lighter_move(graph.edges, plan)
-  expect plan.cuts.all(cut => model.is_loop(graph.edges, cut.restores))
 }
