@@ -33,8 +33,9 @@ pub type Best {
 pub fn Best.new(piece: Piece, start: Snapshot) -> Best {
   var cuts = List<(Size, Size)>()
   for item in 0..piece.puzzle.items.size {
-    // Parallel arcs are all cut or all kept, so the first speaks for the rest.
-    if start.loop_lengths[piece.whole_items(item)[0]] is some(length) { cuts.push((item, length)) }
+    if start.loop_lengths[piece.first_whole_item(item)] is some(length) {
+      cuts.push((item, length))
+    }
   }
 
   total_length = cuts.sum(((item, length)) => length * piece.cut_count(item))

@@ -40,7 +40,7 @@ test "from the heaviest start and with pauses, branching finds what a table does
   nodes = List.filled_by(input.node_count, node => Size(node))
   piece = Piece(bundled, Links(bundled.whole, _ => true), nodes)
   var loop_lengths: List<Size?> = List.filled(bundled.whole.items.size, none)
-  for item in piece.puzzle.removable_items() { loop_lengths[piece.whole_items(item)[0]] = 1 }
+  for item in piece.puzzle.removable_items() { loop_lengths[piece.first_whole_item(item)] = 1 }
 
   var best = Best(piece, Snapshot { loop_lengths }), meter = Meter(Int.max_value())
   var branching = Branching(piece), steps = 100

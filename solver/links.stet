@@ -1,7 +1,7 @@
 // The edges into and out of each node. Those that lie on no loop are left out, so that no later
 // step spends time on them or is tempted to cut one.
 import graph
-import ./puzzle { Mode, Puzzle }
+import ./puzzle { Arc, Mode, Puzzle }
 
 // The most nodes, and the most edges, that the graph package takes.
 pub const max_count = 1 << 30
@@ -65,14 +65,17 @@ pub fn Rows.new(
   Rows { starts, links }
 }
 
-pub fn Rows.of_lists(lists: [List<Link>]) -> Rows {
-  var rows = Rows { starts: [0], links: [] }
-  for list in lists {
-    rows.links.extend(list)
-    rows.starts.push(u32(rows.links.size))
+// A row for each of the map's entries, in their order.
+pub fn Rows.of_groups(groups: Map<Arc, List<Link>>) -> Rows {
+  var starts = List.filled(groups.size + 1, u32(0)), links = List<Link>(), row = 0
+  links.reserve(groups.size)
+  for _, group in groups {
+    links.extend(group)
+    row += 1
+    starts[row] = u32(links.size)
   }
 
-  rows
+  Rows { starts, links }
 }
 
 pub fn Rows.count(self) -> Size { @starts.size - 1 }

@@ -23,23 +23,23 @@ pub data Piece {
 
 // `whole_nodes` has to be a tangle's, in rising order.
 pub fn Piece.new(bundled: Bundled, links: Links, whole_nodes: [Size]) -> Piece {
-  var rows = Map<Arc, List<Link>>()
+  var groups = Map<Arc, List<Link>>()
   for from, node in whole_nodes {
     for link in links.outgoing.of(node) {
       to = whole_nodes.partition_point(other => other < link.node)
-      rows.get_or_insert(Arc { from, to }, []).push(link)
+      groups.get_or_insert(Arc { from, to }, []).push(link)
     }
   }
 
   whole = bundled.whole
-  whole_arcs = Parallels { rows: Rows.of_lists(rows.values()) }
+  whole_arcs = Parallels { rows: Rows.of_groups(groups) }
   items = match whole.mode {
     :edges => whole_arcs.items(whole)
     :nodes => whole_nodes.map(node => whole.items[node])
   }
 
-  puzzle = Puzzle { mode: whole.mode, node_count: whole_nodes.size, arcs: rows.keys(), items }
-  widths = rows.map((_, row) => row.sum(link => bundled.width(link.edge)))
+  puzzle = Puzzle { mode: whole.mode, node_count: whole_nodes.size, arcs: groups.keys(), items }
+  widths = groups.map((_, group) => group.sum(link => bundled.width(link.edge)))
   Piece { links: Links(puzzle, _ => true), puzzle, whole_nodes, whole_arcs, widths }
 }
 
@@ -54,6 +54,11 @@ pub fn Piece.whole_items(self, item: Size) -> List<Size> {
     :edges => @whole_arcs.of(item).map(link => Size(link.edge))
     :nodes => [@whole_nodes[item]]
   }
+}
+
+// The first of those. They're all cut or all kept, so it can speak for the rest.
+pub fn Piece.first_whole_item(self, item: Size) -> Size {
+  if @puzzle.mode is :edges { @whole_arcs.of(item)[0].edge } else { @whole_nodes[item] }
 }
 
 // Gives the whole graph's draft this piece's order, cuts and reasons, for the plan.
