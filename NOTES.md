@@ -28,7 +28,3 @@ They hold at any effort and packing limit, and with any leaders.
 - If several refusals apply, a repeated node comes first, then an unknown one, `:too_large`,
   `:too_heavy`, a loop of protected edges, and last a loop of nodes that have to stay.
 - A cut's loop repeats no node, and is short but not always the shortest.
-- Lighter cuts are passed over, and the tangle stays unmarked, if they'd lengthen its listed loops by
-  more than 20 million edges plus 20 for each edge that it has. That never applies to a tangle that
-  `thorough` promises to settle. Their length beforehand is that of the cuts the search started from,
-  and where those loops were too long to keep, it's an estimate that may be too high.
